@@ -1,0 +1,22 @@
+# Notes
+
+## Open questions about the spec
+- **Can a dead node come back?** The spec only says that it's bypassed, so here it stays dead. A
+  restart would need a rule for what its region then holds.
+- **Can a link corrupt data?** The spec names no such fault, so frames have no checksum. Data is lost
+  only when a node dies.
+- **Must a reader see every update?** Here it needn't. Updates that are published while an earlier
+  one is on the ring travel together as one, because no delay could be bounded if they queued up.
+- **Does "consistent" order the updates of different owners?** Here it doesn't. Each region is always
+  in a state that its owner published, but two readers may see two owners' updates in either order.
+
+## Rules that must always hold
+1. A reader sees all of a published update or none of it, never an unpublished write, and never an
+   older update after a newer one.
+2. Only a region's owner can change it.
+3. A node starts sending only when its insertion buffer can hold whatever might arrive meanwhile, so
+   passing traffic is never dropped for lack of room.
+4. No frame circles forever, even after its sender dies.
+5. A live node's update reaches every live node within a delay that's known in advance, however much
+   the others send.
+6. Once the ring is quiet, all live nodes hold the same bytes, whoever died and whenever.
