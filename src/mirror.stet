@@ -1,0 +1,106 @@
+// One node's copy of the shared array, and the updates that carry a region from one copy to
+// another.
+//
+// An update is a whole number of 8-byte words. Its numbers are little-endian.
+//
+//     owner: 1 byte, version: 7 bytes
+//     for each range: offset in the region: 4 bytes, size: 4 bytes, and then its bytes
+//     zeros, up to the end of a word
+import ./changes { Changes, Span }
+
+const word_size = 8
+const update_header_size = 8
+const range_header_size = 8
+
+pub const max_region_size = 0xffff_ffff
+
+pub type Mirror {
+  // Node i owns regions[i], and this copy of it is as of that node's update number versions[i].
+  pub readonly regions: List<Span>,
+  pub readonly versions: List<Int>,
+  pub readonly bytes: List<u8>,
+}
+
+// Lays the regions out end to end, and fills them with zeros.
+pub fn Mirror.new(region_sizes: [Int]) -> Mirror {
+  var regions = List<Span>(), total = 0
+  for size in region_sizes {
+    regions.push(Span { start: total, end: total + size })
+    total += size
+  }
+
+  Mirror { regions, versions: List.filled(regions.size, 0), bytes: List.filled(total, u8(0)) }
+}
+
+// The most words that an update can take. Every gap that's left between two ranges is larger than
+// the header that it costs, so no update is larger than one that has the whole region.
+pub fn max_update_words(region_size: Size) -> Size {
+  (update_header_size + range_header_size + region_size).ceil_div(word_size)
+}
+
+// Replaces `update` with one that has the region's changed ranges, and forgets those changes. A gap
+// is sent along with its neighbors if that costs no more than another header would.
+pub fn Mirror.encode_changes(self, owner: u8, edit changes: Changes, edit update: List<u8>) {
+  @begin_update(owner, edit update)
+  changes.drain(range_header_size, span => @add_range(owner, span, edit update))
+  update.grow_to(update.size.round_up(word_size), 0)
+}
+
+fn Mirror.begin_update(self, owner: u8, edit update: List<u8>) {
+  update.clear()
+  update.put_le64((u64(@versions[owner]) << 8) | owner)
+}
+
+fn Mirror.add_range(self, owner: u8, span: Span, edit update: List<u8>) {
+  base = @regions[owner].start
+  update.put_le32(u32(span.start))
+  update.put_le32(u32(span.size()))
+  update.extend(@bytes[base + span.start..base + span.end])
+}
+
+// Applies a complete update in one step, unless this copy already has it or a later one.
+pub fn Mirror.apply(edit self, update: [u8]) {
+  owner = update[0]
+  version = Int(update.load_le64(0) >> 8)
+  if version <= @versions[owner] { return }
+
+  Span { start, end } = @regions[owner]
+  edit region = @bytes[start..end]
+  var at = update_header_size
+  while update.size - at >= range_header_size {
+    offset = Int(update.load_le32(at))
+    size = Int(update.load_le32(at + 4))
+    at += range_header_size
+    region[offset..offset + size].copy_from(update[at..at + size])
+    at += size
+  }
+
+  @versions[owner] = version
+}
+
+// Makes the owner's copy of its region equal to `draft`, which differs from it only in the blocks
+// that `written` lists, and marks the bytes that changed. If any did, that's a new version.
+pub fn Mirror.publish(edit self, owner: u8, draft: [u8], written: Changes, edit changed: Changes) {
+  Span { start, end } = @regions[owner]
+  edit region = @bytes[start..end]
+  var has_changed = false
+  for block in written.blocks {
+    from = block * changes.block_size
+    to = min(from + changes.block_size, region.size)
+    mask = differences(region[from..to], draft[from..to])
+    region[from..to].copy_from(draft[from..to])
+    changed.mark_block(block, mask)
+    if mask != 0 { has_changed = true }
+  }
+
+  if has_changed { @versions[owner] += 1 }
+}
+
+// Bit i of the result is set if the two differ at byte i.
+fn differences(a: [u8], b: [u8]) -> u64 {
+  require a.size == b.size, a.size <= changes.block_size
+
+  var mask: u64 = 0
+  for at in 0..a.size { mask |= u64(Int(a[at] != b[at])) << at }
+  mask
+}

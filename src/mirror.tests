@@ -1,0 +1,62 @@
+// Node 1 writes single bytes in its region and publishes them. Returns the update that results.
+fn Mirror.change(edit self, writes: [(u8, u8)]) -> List<u8> {
+  region = @regions[1]
+  var draft = copy @bytes[region.start..region.end]
+  var written = Changes.new(draft.size), changed = Changes.new(draft.size)
+  for (at, value) in writes {
+    draft[at] = value
+    written.mark(Span { start: at, end: Int(at) + 1 })
+  }
+
+  @publish(1, draft, written, edit changed)
+  expect @bytes[region.start..region.end] == draft
+
+  var update = List<u8>()
+  @encode_changes(1, edit changed, edit update)
+  update
+}
+
+test "changes 8 bytes apart share a header, and those 9 apart don't" {
+  var mirror = Mirror.new([3, 40])
+  expect mirror.change([(2, 0xaa), (11, 0xbb), (21, 0xcc)]) == concat([
+    [1, 1, 0, 0, 0, 0, 0, 0],
+    [2, 0, 0, 0, 10, 0, 0, 0],
+    [0xaa, 0, 0, 0, 0, 0, 0, 0, 0, 0xbb],
+    [21, 0, 0, 0, 1, 0, 0, 0],
+    [0xcc],
+    [0, 0, 0, 0, 0],
+  ])
+}
+
+test "writing what's already there makes no new version" {
+  var mirror = Mirror.new([3, 40])
+  _ = mirror.change([(2, 7)])
+  _ = mirror.change([(2, 7), (30, 0)])
+  expect mirror.versions == [0, 1]
+}
+
+test "an update that comes again doesn't undo a later one" {
+  var owner = Mirror.new([3, 40]), reader = Mirror.new([3, 40])
+  first = owner.change([(0, 1)])
+  second = owner.change([(0, 2)])
+  for update in [first, second, first] { reader.apply(update) }
+  expect reader.bytes[3] == 2 and reader.versions == [0, 2]
+}
+
+test "updates keep a copy equal, and are no larger than the region" (rounds: List<List<(u8, u8)>>) {
+  var owner = Mirror.new([3, 259, 5]), reader = Mirror.new([3, 259, 5])
+  for writes in rounds {
+    update = owner.change(writes)
+    expect update.size % 8 == 0 and update.size <= max_update_words(259) * 8
+    reader.apply(update)
+    expect reader == owner
+  }
+}
+
+test "no spacing of changes makes an update larger than the region" {
+  stride = each(1..20)
+  var mirror = Mirror.new([0, 256])
+  var writes = List<(u8, u8)>()
+  for at in 0..256 by stride { writes.push((u8(at), 1)) }
+  expect mirror.change(writes).size <= max_update_words(256) * 8
+}
