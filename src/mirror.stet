@@ -7,8 +7,8 @@
 //     for each range: offset in the region: 4 bytes, size: 4 bytes, and then its bytes
 //     zeros, up to the end of a word
 import ./changes { Changes, Span }
+import ./wire { word_size }
 
-const word_size = 8
 const update_header_size = 8
 const range_header_size = 8
 

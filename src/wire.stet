@@ -1,5 +1,7 @@
 // What travels on the ring, and the rule that takes it off again.
 
+pub const word_size = 8
+
 // These follow from the widths of a head's fields.
 pub const max_nodes = 256
 pub const max_frame_words = 256

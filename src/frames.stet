@@ -1,0 +1,108 @@
+// Cuts an update into frames at the sender, and puts it together again at each receiver.
+import ./wire { FrameSize, Head, RingSize, Route, Word, word_size }
+
+// Holds one update, from when it's loaded until all of it has come back around the ring.
+pub type Outbox {
+  sender: u8,
+  max_frame_size: FrameSize,
+  update: List<u8> = [],
+  bytes_sent: Size = 0,
+  last_serial: u32 = 0,
+}
+
+pub fn Outbox.new(sender: u8, max_frame_size: FrameSize) -> Outbox {
+  Outbox { sender, max_frame_size }
+}
+
+pub fn Outbox.is_empty(self) -> Bool { @update.is_empty() }
+
+// Has `encode` write the next update, in whole words.
+pub fn Outbox.load(edit self, encode: fn(edit List<u8>)) {
+  require @is_empty()
+
+  encode(edit @update)
+  @bytes_sent = 0
+}
+
+// Returns none if everything has been sent.
+pub fn Outbox.next_frame_size(self) -> FrameSize? {
+  if @words_unsent() > 0 { min(1 + @words_unsent(), @max_frame_size) } else { none }
+}
+
+fn Outbox.words_unsent(self) -> Int { (@update.size - @bytes_sent) / word_size }
+
+// Begins a frame. The rest of its words come from `next_data`.
+pub fn Outbox.next_head(edit self, frame_size: FrameSize) -> Word {
+  @last_serial +%= 1
+  :head(Head {
+    serial: @last_serial,
+    route: Route { origin: @sender },
+    data_words: u8(frame_size - 1),
+    is_first: @bytes_sent == 0,
+    is_last: frame_size - 1 == @words_unsent(),
+  })
+}
+
+pub fn Outbox.next_data(edit self) -> Word {
+  @bytes_sent += word_size
+  :data(@update.load_le64(@bytes_sent - word_size))
+}
+
+// Says that an update of this sender's has come back whole, ending in the frame with this serial.
+// If that's the one that was sent last, every live node has it.
+pub fn Outbox.confirm(edit self, serial: u32) {
+  if @words_unsent() == 0 and serial == @last_serial {
+    @update.clear()
+    @bytes_sent = 0
+  }
+}
+
+// Collects each sender's frames out of the readers' sight. An update with any word missing is never
+// handed over.
+pub type Inbox {
+  assemblies: List<Assembly>,
+
+  // The frame that's arriving, if it's being kept, and how many of its words are still to come.
+  head: Head? = none,
+  words_to_come: Size = 0,
+}
+
+// `next_serial` is the frame that would continue `bytes`, or none if they can't be continued.
+type Assembly { bytes: List<u8> = [], next_serial: u32? = none }
+
+pub fn Inbox.new(ring_size: RingSize) -> Inbox {
+  Inbox { assemblies: List.filled(ring_size, Assembly {}) }
+}
+
+// Takes the next word from the link. If that completes an update, calls `deliver` with the update
+// and the head of its last frame.
+pub fn Inbox.receive(edit self, word: Word, deliver: fn([u8], Head)) {
+  match word {
+    :head(head) => @begin_frame(head)
+    :data(value) => {
+      head = @head else return
+      edit assembly = @assemblies[head.route.origin]
+      assembly.bytes.put_le64(value)
+      @words_to_come -= 1
+      if @words_to_come > 0 { return }
+
+      @head = none
+      if head.is_last {
+        deliver(assembly.bytes, head)
+      } else {
+        assembly.next_serial = head.serial +% 1
+      }
+    }
+    :idle => @head = none
+  }
+}
+
+fn Inbox.begin_frame(edit self, head: Head) {
+  edit assembly = @assemblies[head.route.origin]
+  if head.is_first { assembly.bytes.clear() }
+  @head = if head.is_first or assembly.next_serial == head.serial { head } else { none }
+  @words_to_come = head.data_words
+
+  // If this frame is cut short, what follows it mustn't be joined on.
+  assembly.next_serial = none
+}
