@@ -1,0 +1,118 @@
+test "a published write reaches every node" {
+  var ring = Ring.new([4, 0, 3])
+  ring.write(2, 5, "hi")
+  ring.write(0, 0, "abcd")
+  expect ring.publish(2) == 1 and ring.publish(0) == 1
+  ring.settle()
+  expect ring.memory(each(0..3)) == concat(["abcd", [0], "hi"])
+}
+
+test "nobody sees a write before it's published" {
+  var ring = Ring.new([2, 2])
+  ring.write(0, 0, [1])
+  ring.publish(0)
+  ring.write(0, 0, [2, 2])
+  ring.settle()
+  expect ring.memory(each(0..2)) == [1, 0, 0, 0]
+}
+
+test "an update lands with its last word, one link later at each node" {
+  var ring = Ring.new([8, 0, 0], Options { link_delay: 5 })
+  ring.write(0, 0, "12345678")
+  ring.publish(0)
+
+  // The frame has a head, the update's header, the range's header and one word of bytes.
+  reader = each(1, 2)
+  ring.run(5 * reader + 3)
+  expect ring.version(reader, 0) == 0 and ring.memory(reader) == [0; 8]
+  ring.run(1)
+  expect ring.version(reader, 0) == 1 and ring.memory(reader) == "12345678".bytes
+}
+
+test "passing traffic waits while a node speaks" {
+  var ring = Ring.new([8, 80, 0], Options { link_delay: 1 })
+  ring.write(0, 0, "12345678")
+  ring.write(1, 8, [9; 80])
+  ring.publish(0)
+  ring.publish(1)
+
+  // Node 1 speaks for 13 ticks. Node 0's four words follow, and have a link to cross.
+  ring.run(13 + 4)
+  expect ring.version(2, 1) == 1 and ring.version(2, 0) == 0
+  ring.run(1)
+  expect ring.version(2, 0) == 1
+}
+
+test "the sender removes its frame when it returns" {
+  count = each(1..5)
+  var ring = Ring.new(List.filled(count, 8), Options { link_delay: 3 })
+  ring.write(0, 0, "12345678")
+  ring.publish(0)
+  ring.run(count * 3 + 3)
+  expect not ring.is_quiet
+  ring.run(1)
+  expect ring.is_quiet
+}
+
+test "only the bytes that changed are sent" {
+  var ring = Ring.new([4000, 0]), bytes = List.filled(4000, u8(0))
+  ring.write(0, 0, bytes)
+  expect ring.publish(0) == 0 and ring.is_quiet
+
+  bytes[2000] = 1
+  bytes[2007] = 1
+  ring.write(0, 0, bytes)
+  ring.publish(0)
+  ring.settle()
+  expect ring.traffic(0) == Traffic { frames: 1, words: 4 } and ring.memory(1) == bytes
+}
+
+test "updates that have to wait travel as one" {
+  var ring = Ring.new([1, 0], Options { link_delay: 200 })
+  for value in 1..=100 {
+    ring.write(0, 0, [u8(value)])
+    ring.publish(0)
+    ring.run(1)
+  }
+
+  ring.settle()
+  expect ring.traffic(0).frames == 2 and ring.version(1, 0) == 100 and ring.memory(1) == [100]
+}
+
+test "a write that isn't wholly in the node's region changes nothing" {
+  var ring = Ring.new([4, 4, 4])
+  expect ring.region(1) == Span { start: 4, end: 8 }
+  address = each(Int.min_value(), -1, 0, 3, 7, 8, 12, Int.max_value())
+  expect ring.write(1, address, [1, 1]) fails :outside_region(1)
+  expect ring.publish(1) == 0
+}
+
+test "a node that doesn't exist is refused" {
+  var ring = Ring.new([4, 4])
+  node = each(-1, 2, 256)
+  expect ring.write(node, 0, []) fails :no_such_node(_)
+  expect ring.publish(node) fails :no_such_node(_)
+  expect ring.memory(node) fails :no_such_node(_)
+  expect ring.version(0, node) fails :no_such_node(_)
+  expect ring.version(node, 0) fails :no_such_node(_)
+  expect ring.traffic(node) fails :no_such_node(_)
+}
+
+test "a ring that couldn't work is refused" {
+  expect Ring.new([]) fails :bad_node_count(0)
+  expect Ring.new(List.filled(257, 1)) fails :bad_node_count(257)
+  expect Ring.new([1, -1]) fails :bad_region_size(-1)
+  expect Ring.new([1 << 32]) fails :bad_region_size(_)
+  expect Ring.new([1], Options { link_delay: each(0, 1 << 32) }) fails :bad_link_delay(_)
+  expect Ring.new([1], Options { frame_words: each(1, 257) }) fails :bad_frame_words(_)
+  expect Ring.new([1], Options { buffer_words: each(15, 1 << 32) }) fails :bad_buffer_words(_)
+}
+
+test "a quiet ring skips any amount of time, and then still works" {
+  var ring = Ring.new([1, 1, 1])
+  ring.run(1 << 62)
+  ring.write(1, 1, [5])
+  ring.publish(1)
+  ring.run(100)
+  expect ring.now == (1 << 62) + 100 and ring.is_quiet and ring.memory(0) == [0, 5, 0]
+}
