@@ -7,9 +7,9 @@
 pub module
 
 import ./src/changes
-import ./src/mirror { max_region_size }
+import ./src/mirror { lay_out, max_region_size }
 import ./src/node as station { Node }
-import ./src/wire { FrameSize, Word, max_frame_words, max_nodes }
+import ./src/wire { FrameSize, Route, Word, max_frame_words, max_nodes }
 
 // A range of addresses, from `start` up to but not including `end`.
 pub type Span = changes.Span
@@ -48,12 +48,13 @@ SetupError is Shown {
 // This keeps the arithmetic in range. A link or a buffer of this many words would fill 64 GiB.
 const max_setting = 0xffff_ffff
 
-pub type Refusal = no_such_node(Int) | outside_region(Int)
+pub type Refusal = no_such_node(Int) | dead(Int) | outside_region(Int)
 
 Refusal is Shown {
   fn text(self) -> Text {
     match self {
       :no_such_node(node) => "the ring has no node {node}"
+      :dead(node) => "node {node} is dead"
       :outside_region(node) => "node {node} can only write inside its own region"
     }
   }
@@ -61,7 +62,10 @@ Refusal is Shown {
 
 pub type Ring {
   options: Options,
-  nodes: List<Node>,
+  regions: List<Span>,
+
+  // A node that has died is none.
+  nodes: List<Node?>,
 
   // The words on all the links. A word stays in its slot, and the nodes move past it: see `slot`.
   links: List<Word>,
@@ -86,55 +90,65 @@ pub fn Ring.new(region_sizes: [Int], options: Options = Options {}) -> Ring fail
   frame_size = FrameSize.of(frame_words) else fail :bad_frame_words(frame_words)
   if not (frame_size <= buffer_words <= max_setting) { fail :bad_buffer_words(buffer_words) }
 
-  nodes = List.filled_by(
-    region_sizes.size,
-    id => Node.new(u8(id), region_sizes, frame_size, buffer_words),
-  )
-  Ring { options, nodes, links: List.filled(nodes.size * link_delay, Word.idle) }
+  regions = lay_out(region_sizes)
+  nodes =
+    List.filled_by(regions.size, id => some(Node.new(u8(id), regions, frame_size, buffer_words)))
+  Ring { options, regions, nodes, links: List.filled(regions.size * link_delay, Word.idle) }
 }
 
 pub fn Ring.node_count(self) -> Size { @nodes.size }
 
 // The addresses that a node owns.
 pub fn Ring.region(self, node: Int) -> Span fails Refusal {
-  @check_exists(node)
-  @nodes[node].mirror.regions[node]
+  @regions.get(node) else fail :no_such_node(node)
+}
+
+pub fn Ring.is_alive(self, node: Int) -> Bool {
+  0 <= node < @nodes.size and @nodes[node] is not none
 }
 
 // Writes to the node's own region, at an address in the whole array. Nobody can read the bytes
 // until they're published, not even this node.
 pub fn Ring.write(edit self, node: Int, address: Int, bytes: [u8]) fails Refusal {
   region = @region(node)
+  edit owner = @live_node(node)
   if not (region.start <= address <= region.end - bytes.size) { fail :outside_region(node) }
-  @nodes[node].write(address - region.start, bytes)
+  owner.write(address - region.start, bytes)
 }
 
 // Makes the node's writes into one update, which it sees at once and the others see as the ring
 // runs. Returns the region's version, which counts the updates that have changed it.
 pub fn Ring.publish(edit self, node: Int) -> ignorable Int fails Refusal {
-  @check_exists(node)
-  edit owner = @nodes[node]
+  edit owner = @live_node(node)
   owner.publish()
-  if not owner.is_idle() { @is_quiet = false }
-  owner.mirror.versions[node]
+  has_work = not owner.is_idle()
+  version = owner.mirror.versions[node]
+  if has_work { @is_quiet = false }
+  version
 }
 
 // The whole array, as this node sees it now.
-pub fn Ring.memory(self, node: Int) -> [u8] fails Refusal {
-  @check_exists(node)
-  @nodes[node].mirror.bytes
-}
+pub fn Ring.memory(self, node: Int) -> [u8] fails Refusal { @live_node(node).mirror.bytes }
 
 // Which version of the owner's region is in the reader's memory.
 pub fn Ring.version(self, reader: Int, owner: Int) -> Int fails Refusal {
-  @check_exists(reader)
-  @check_exists(owner)
-  @nodes[reader].mirror.versions[owner]
+  @live_node(reader).mirror.versions.get(owner) else fail :no_such_node(owner)
 }
 
-pub fn Ring.traffic(self, node: Int) -> Traffic fails Refusal {
-  @check_exists(node)
-  @nodes[node].traffic
+pub fn Ring.traffic(self, node: Int) -> Traffic fails Refusal { @live_node(node).traffic }
+
+// Stops a node for good, even in the middle of a frame, and bypasses it. What was in its buffer is
+// lost, and the senders send it again.
+pub fn Ring.kill(edit self, node: Int) fails Refusal {
+  _ = @live_node(node)
+  @nodes[node] = none
+  @is_quiet = @nodes.all(other => other is none)
+  if @is_quiet {
+    @links.fill(:idle)  // Nothing is left to drive the links.
+  } else {
+    // The word that arrives as the switch closes is lost too.
+    @links[@slot(node, @now)] = :purge(Route { origin: u8(node) })
+  }
 }
 
 // Lets time pass. Once the ring is quiet, the rest of the ticks cost nothing.
@@ -153,11 +167,11 @@ fn Ring.run_while_busy(edit self, end: Int) {
   while @now < end and not @is_quiet {
     for id in 0..@nodes.size {
       slot = @slot(id, @now)
-      @links[slot] = @nodes[id].tick(@links[slot])
+      if edit @nodes[id] is some(node) { @links[slot] = node.tick(@links[slot]) }
     }
 
     @now += 1
-    @is_quiet = @nodes.all(node => node.is_idle()) and @links.all(word => word is :idle)
+    @is_quiet = @nodes.all(node => node?.is_idle() else true) and @links.all(word => word is :idle)
   }
 }
 
@@ -167,6 +181,7 @@ fn Ring.slot(self, node: Int, tick: Int) -> Size {
   (tick - node * @options.link_delay).floor_mod(@links.size)
 }
 
-fn Ring.check_exists(self, node: Int) fails Refusal {
+fn Ring.live_node(self, node: Int) -> edit Node fails Refusal {
   if not (0 <= node < @nodes.size) { fail :no_such_node(node) }
+  @nodes[node] else fail :dead(node)
 }

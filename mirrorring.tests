@@ -116,3 +116,69 @@ test "a quiet ring skips any amount of time, and then still works" {
   ring.run(100)
   expect ring.now == (1 << 62) + 100 and ring.is_quiet and ring.memory(0) == [0, 5, 0]
 }
+
+// Four nodes with 40 bytes each, whose updates take three frames. Each has just filled its region
+// with its own number plus 1.
+fn busy_ring() -> Ring {
+  var ring = Ring.new([40; 4], Options { link_delay: 2, frame_words: 4, buffer_words: 6 })
+  for node in 0..4 {
+    ring.write(node, node * 40, [u8(node + 1); 40])
+    ring.publish(node)
+  }
+
+  ring
+}
+
+test "whenever a node dies, the others' updates arrive and its frames leave the ring" {
+  victim = each(0..4)
+  for death in 0..70 {
+    var ring = busy_ring()
+    ring.run(death)
+    ring.kill(victim)
+    ring.run(200)
+    expect ring.is_quiet
+
+    for reader in 0..4 {
+      if reader == victim { continue }
+      for owner in 0..4 {
+        seen = ring.memory(reader)[owner * 40..(owner + 1) * 40]
+        expect seen == [u8(owner + 1); 40] or (owner == victim and seen == [0; 40])
+      }
+    }
+  }
+}
+
+test "an update that its sender's death cuts short is seen by nobody" {
+  var ring = Ring.new([400, 0, 0])
+  ring.write(0, 0, [1; 400])
+  ring.publish(0)
+
+  // It takes 52 words and 4 heads.
+  ring.run(each(1, 16, 17, 55))
+  ring.kill(0)
+  ring.settle()
+  expect ring.memory(1) == [0; 400] and ring.memory(2) == [0; 400]
+}
+
+test "a dead node can't be used, but its region can still be read" {
+  var ring = busy_ring()
+  ring.settle()
+  ring.kill(1)
+  expect not ring.is_alive(1) and ring.is_alive(0) and not ring.is_alive(4)
+  expect ring.write(1, 40, [9]) fails :dead(1)
+  expect ring.publish(1) fails :dead(1)
+  expect ring.memory(1) fails :dead(1)
+  expect ring.kill(1) fails :dead(1)
+  expect ring.memory(0)[ring.region(1).start] == 2 and ring.version(0, 1) == 1
+}
+
+test "the ring goes quiet with one node left, and with none" {
+  var ring = busy_ring()
+  for node in 0..each(3, 4) {
+    ring.run(3)
+    ring.kill(node)
+  }
+
+  ring.run(200)
+  expect ring.is_quiet and ring.links.all(word => word is :idle)
+}

@@ -48,6 +48,9 @@ pub fn Outbox.next_data(edit self) -> Word {
   :data(@update.load_le64(@bytes_sent - word_size))
 }
 
+// Sends the update again from its start.
+pub fn Outbox.restart(edit self) { @bytes_sent = 0 }
+
 // Says that an update of this sender's has come back whole, ending in the frame with this serial.
 // If that's the one that was sent last, every live node has it.
 pub fn Outbox.confirm(edit self, serial: u32) {
@@ -93,7 +96,7 @@ pub fn Inbox.receive(edit self, word: Word, deliver: fn([u8], Head)) {
         assembly.next_serial = head.serial +% 1
       }
     }
-    :idle => @head = none
+    :idle | :purge(_) => @head = none
   }
 }
 

@@ -63,6 +63,13 @@ pub fn InsertionBuffer.pass(edit self, passing: Word) -> Word {
   oldest
 }
 
+// Drops the waiting traffic, and breaks off the node's own frame.
+pub fn InsertionBuffer.purge(edit self) {
+  @size = 0
+  @words_to_speak = 0
+  @overtaken = 0
+}
+
 fn InsertionBuffer.push(edit self, word: Word) {
   proved require @size + @words_to_speak < @slots.size
 

@@ -21,15 +21,20 @@ pub type Mirror {
   pub readonly bytes: List<u8>,
 }
 
-// Lays the regions out end to end, and fills them with zeros.
-pub fn Mirror.new(region_sizes: [Int]) -> Mirror {
+// Puts regions of these sizes end to end.
+pub fn lay_out(region_sizes: [Int]) -> List<Span> {
   var regions = List<Span>(), total = 0
   for size in region_sizes {
     regions.push(Span { start: total, end: total + size })
     total += size
   }
 
-  Mirror { regions, versions: List.filled(regions.size, 0), bytes: List.filled(total, u8(0)) }
+  regions
+}
+
+pub fn Mirror.new(regions: [Span]) -> Mirror {
+  bytes = List.filled(regions.sum(region => region.size()), u8(0))
+  Mirror { regions: copy regions, versions: List.filled(regions.size, 0), bytes }
 }
 
 // The most words that an update can take. Every gap that's left between two ranges is larger than

@@ -17,7 +17,7 @@ fn Mirror.change(edit self, writes: [(u8, u8)]) -> List<u8> {
 }
 
 test "changes 8 bytes apart share a header, and those 9 apart don't" {
-  var mirror = Mirror.new([3, 40])
+  var mirror = Mirror.new(lay_out([3, 40]))
   expect mirror.change([(2, 0xaa), (11, 0xbb), (21, 0xcc)]) == concat([
     [1, 1, 0, 0, 0, 0, 0, 0],
     [2, 0, 0, 0, 10, 0, 0, 0],
@@ -29,14 +29,14 @@ test "changes 8 bytes apart share a header, and those 9 apart don't" {
 }
 
 test "writing what's already there makes no new version" {
-  var mirror = Mirror.new([3, 40])
+  var mirror = Mirror.new(lay_out([3, 40]))
   _ = mirror.change([(2, 7)])
   _ = mirror.change([(2, 7), (30, 0)])
   expect mirror.versions == [0, 1]
 }
 
 test "an update that comes again doesn't undo a later one" {
-  var owner = Mirror.new([3, 40]), reader = Mirror.new([3, 40])
+  var owner = Mirror.new(lay_out([3, 40])), reader = Mirror.new(lay_out([3, 40]))
   first = owner.change([(0, 1)])
   second = owner.change([(0, 2)])
   for update in [first, second, first] { reader.apply(update) }
@@ -44,7 +44,7 @@ test "an update that comes again doesn't undo a later one" {
 }
 
 test "updates keep a copy equal, and are no larger than the region" (rounds: List<List<(u8, u8)>>) {
-  var owner = Mirror.new([3, 259, 5]), reader = Mirror.new([3, 259, 5])
+  var owner = Mirror.new(lay_out([3, 259, 5])), reader = Mirror.new(lay_out([3, 259, 5]))
   for writes in rounds {
     update = owner.change(writes)
     expect update.size % 8 == 0 and update.size <= max_update_words(259) * 8
@@ -55,7 +55,7 @@ test "updates keep a copy equal, and are no larger than the region" (rounds: Lis
 
 test "no spacing of changes makes an update larger than the region" {
   stride = each(1..20)
-  var mirror = Mirror.new([0, 256])
+  var mirror = Mirror.new(lay_out([0, 256]))
   var writes = List<(u8, u8)>()
   for at in 0..256 by stride { writes.push((u8(at), 1)) }
   expect mirror.change(writes).size <= max_update_words(256) * 8

@@ -29,15 +29,15 @@ pub type Node {
   pub readonly traffic: Traffic = Traffic {},
 }
 
-pub fn Node.new(id: u8, region_sizes: [Int], frame_size: FrameSize, buffer_size: Size) -> Node {
+pub fn Node.new(id: u8, regions: [Span], frame_size: FrameSize, buffer_size: Size) -> Node {
   Node {
     id,
-    ring_size: region_sizes.size,
-    mirror: Mirror.new(region_sizes),
-    draft: List.filled(region_sizes[id], u8(0)),
-    written: Changes.new(region_sizes[id]),
-    unsent: Changes.new(region_sizes[id]),
-    inbox: Inbox.new(region_sizes.size),
+    ring_size: regions.size,
+    mirror: Mirror.new(regions),
+    draft: List.filled(regions[id].size(), u8(0)),
+    written: Changes.new(regions[id].size()),
+    unsent: Changes.new(regions[id].size()),
+    inbox: Inbox.new(regions.size),
     outbox: Outbox.new(id, frame_size),
     buffer: InsertionBuffer.new(buffer_size),
   }
@@ -66,6 +66,14 @@ pub fn Node.tick(edit self, arrived: Word) -> Word {
   })
 
   passing = @to_pass_on(arrived)
+  if passing is :purge(_) {
+    // The buffer is emptied too. It drains into the gaps that the node's own frames leave when they
+    // return, and those frames may now be lost, so on a busy ring it might never drain.
+    @buffer.purge()
+    @outbox.restart()
+    return passing
+  }
+
   if @outbox.is_empty() { @load_outbox() }
 
   if @buffer.is_speaking() {
@@ -89,6 +97,10 @@ fn Node.to_pass_on(edit self, arrived: Word) -> Word {
       onward = head.route.onward(@id, @ring_size)
       @is_forwarding = onward is not none
       if onward is some(route) { :head(wire.Head { ..head, route }) } else { :idle }
+    }
+    :purge(route) => {
+      @is_forwarding = false
+      if route.onward(@id, @ring_size) is some(onward) { :purge(onward) } else { :idle }
     }
     :data(_) if @is_forwarding => arrived
     :data(_) | :idle => :idle

@@ -12,7 +12,10 @@ pub type RingSize = Int where 1 <= it <= max_nodes
 pub type FrameSize = Int where 2 <= it <= max_frame_words
 
 // A link carries one word in each tick. A frame is a head and then its data, with no gaps.
-pub type Word = idle | head(Head) | data(u64)
+//
+// When a node dies, its bypass switch sends a purge, which goes around once and never waits in a
+// buffer. So any frame that a death cuts short is followed by a purge, a gap or another head.
+pub type Word = idle | head(Head) | data(u64) | purge(Route)
 
 // A head fits in 64 bits, like any other word. An update takes one or more frames, and `serial`
 // counts all the frames of a sender, so that a receiver can tell when it has missed one.
