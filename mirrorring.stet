@@ -138,7 +138,7 @@ pub fn Ring.version(self, reader: Int, owner: Int) -> Int fails Refusal {
 pub fn Ring.traffic(self, node: Int) -> Traffic fails Refusal { @live_node(node).traffic }
 
 // Stops a node for good, even in the middle of a frame, and bypasses it. What was in its buffer is
-// lost, and the senders send it again.
+// lost, and the senders send it again. Its region stays as the latest update that a survivor got.
 pub fn Ring.kill(edit self, node: Int) fails Refusal {
   _ = @live_node(node)
   @nodes[node] = none

@@ -182,3 +182,36 @@ test "the ring goes quiet with one node left, and with none" {
   ring.run(200)
   expect ring.is_quiet and ring.links.all(word => word is :idle)
 }
+
+test "the survivors agree on a dead node's region, whenever two nodes die" {
+  first = each(0..4)
+  second = (first + each(1..4)) % 4
+  for death in 0..60 {
+    for pause in [0, 1, 2, 5, 11, 30] {
+      var ring = busy_ring()
+      ring.run(death)
+      ring.kill(first)
+      ring.run(pause)
+      ring.kill(second)
+      ring.run(400)
+      expect ring.is_quiet
+
+      survivors = [0, 1, 2, 3].filter(node => ring.is_alive(node))
+      expect ring.memory(survivors[0]) == ring.memory(survivors[1])
+    }
+  }
+}
+
+test "an update that one survivor has seen reaches the rest, though its sender is dead" {
+  var ring = Ring.new([1, 0, 0, 0], Options { link_delay: 10 })
+  ring.write(0, 0, [7])
+  ring.publish(0)
+
+  // The frame has passed node 1, and node 2 dies as its head arrives.
+  ring.run(20)
+  ring.kill(2)
+  ring.kill(0)
+  expect ring.memory(1) == [7] and ring.memory(3) == [0]
+  ring.settle()
+  expect ring.memory(3) == [7] and ring.version(3, 0) == 1
+}

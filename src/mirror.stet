@@ -51,6 +51,13 @@ pub fn Mirror.encode_changes(self, owner: u8, edit changes: Changes, edit update
   update.grow_to(update.size.round_up(word_size), 0)
 }
 
+// Replaces `update` with one that has the whole region, and so can follow any earlier version.
+pub fn Mirror.encode_region(self, owner: u8, edit update: List<u8>) {
+  @begin_update(owner, edit update)
+  @add_range(owner, Span { start: 0, end: @regions[owner].size() }, edit update)
+  update.grow_to(update.size.round_up(word_size), 0)
+}
+
 fn Mirror.begin_update(self, owner: u8, edit update: List<u8>) {
   update.clear()
   update.put_le64((u64(@versions[owner]) << 8) | owner)

@@ -3,7 +3,7 @@ import ./changes { Changes, Span }
 import ./frames { Inbox, Outbox }
 import ./insertion { InsertionBuffer }
 import ./mirror { Mirror }
-import ./wire { FrameSize, RingSize, Word }
+import ./wire { FrameSize, RingSize, Route, Word, links_between }
 
 // What a node has put on the ring itself. `words` includes the frames' heads.
 pub data Traffic { frames: Int = 0, words: Int = 0 }
@@ -19,6 +19,11 @@ pub type Node {
 
   // What has been published since the outbox was last loaded.
   unsent: Changes,
+
+  // How many nodes in a row are known to be dead just before this one, and how many of their
+  // regions it has dealt with.
+  dead_before: Size = 0,
+  regions_inherited: Size = 0,
 
   inbox: Inbox,
   outbox: Outbox,
@@ -56,7 +61,10 @@ pub fn Node.publish(edit self) {
 
 // Whether the node would stay silent for as long as nothing reached it.
 pub fn Node.is_idle(self) -> Bool {
-  @outbox.is_empty() and @unsent.is_empty() and @buffer.size == 0
+  @outbox.is_empty()
+    and @unsent.is_empty()
+    and @buffer.size == 0
+    and @regions_inherited == @dead_before
 }
 
 // Takes a word from the link before the node, and returns the word for the link after it.
@@ -99,6 +107,7 @@ fn Node.to_pass_on(edit self, arrived: Word) -> Word {
       if onward is some(route) { :head(wire.Head { ..head, route }) } else { :idle }
     }
     :purge(route) => {
+      @count_dead_before(route)
       @is_forwarding = false
       if route.onward(@id, @ring_size) is some(onward) { :purge(onward) } else { :idle }
     }
@@ -107,7 +116,26 @@ fn Node.to_pass_on(edit self, arrived: Word) -> Word {
   }
 }
 
+// A purge shows which live node last passed it on, and the nodes since that one are dead. If none
+// has yet, this node will find out when the purge comes back to it.
+fn Node.count_dead_before(edit self, purge: Route) {
+  if purge.reached == 0 { return }
+  neighbor = u8((Int(purge.origin) + purge.reached) % @ring_size)
+  @dead_before = (Int(links_between(neighbor, @id, @ring_size)) - 1).floor_mod(@ring_size)
+}
+
+// A dead node's last update may have reached only some of the others. The first live node after it
+// got everything that any of them did, so that one sends its copy of the region around.
 fn Node.load_outbox(edit self) {
+  while @regions_inherited < @dead_before {
+    @regions_inherited += 1
+    owner = u8((@id - @regions_inherited).floor_mod(@ring_size))
+    if @mirror.versions[owner] > 0 {
+      @outbox.load((edit update) => @mirror.encode_region(owner, edit update))
+      return
+    }
+  }
+
   if @unsent.is_empty() { return }
   @outbox.load((edit update) => @mirror.encode_changes(@id, edit @unsent, edit update))
 }
