@@ -7,7 +7,7 @@
 pub module
 
 import ./src/changes
-import ./src/mirror { lay_out, max_region_size }
+import ./src/mirror { lay_out, max_region_size, max_update_words }
 import ./src/node as station { Node }
 import ./src/wire { FrameSize, Route, Word, max_frame_words, max_nodes }
 
@@ -149,6 +149,37 @@ pub fn Ring.kill(edit self, node: Int) fails Refusal {
     // The word that arrives as the switch closes is lost too.
     @links[@slot(node, @now)] = :purge(Route { origin: u8(node) })
   }
+}
+
+// The most ticks that an update of this node's can take to reach every live node, whatever the
+// others send. After a death, count from the end of `recovery_bound` if that's later.
+pub fn Ring.delay_bound(self, owner: Int) -> Int fails Refusal {
+  // The update may have to wait for the one before it.
+  2 * @transfer_bound(@region(owner))
+}
+
+// The most ticks that the ring needs to recover from the latest death. That's time for the purge to
+// go around, and for the regions of the nodes that are now dead to be sent again.
+pub fn Ring.recovery_bound(self) -> Int {
+  var ticks = 2 * @links.size
+  for node, region in @regions {
+    if not @is_alive(node) { ticks += @transfer_bound(region) }
+  }
+
+  ticks
+}
+
+// The most ticks that it takes to send a region and get it back.
+fn Ring.transfer_bound(self, region: Span) -> Int {
+  Options { link_delay, frame_words, buffer_words } = @options
+  frames = max_update_words(region.size()).ceil_div(frame_words - 1)
+
+  // At each node a word waits for at most the words ahead of it, and one of that node's frames.
+  lap = @nodes.size * (link_delay + buffer_words + frame_words)
+
+  // A node's buffer never holds more words than the node has on the ring, so it's empty a lap after
+  // the node last spoke. The node then lets one passing frame finish, and sends its own.
+  frames * (lap + 2 * frame_words)
 }
 
 // Lets time pass. Once the ring is quiet, the rest of the ticks cost nothing.

@@ -1,0 +1,148 @@
+// Holds the ring, after every tick, to a plain record of what was published and when.
+import mirrorring { Options, Ring }
+import random
+
+data Update { bytes: List<u8>, published_at: Int }
+
+// `updates[v]` is version v of the region.
+data Region { start: Int, draft: List<u8>, updates: List<Update> }
+
+type Trial {
+  ring: Ring,
+  regions: List<Region>,
+  live: List<Int>,
+
+  // The last version that each reader was seen to have of each region.
+  seen: List<List<Int>>,
+  recovered_at: Int = 0,
+}
+
+fn Trial.new(sizes: [Int], options: Options) -> Trial {
+  regions = List.filled_by(sizes.size, node => {
+    zeros = List.filled(sizes[node], u8(0))
+    Region {
+      start: sizes[..node].sum(),
+      draft: zeros,
+      updates: [Update { bytes: zeros, published_at: 0 }],
+    }
+  })
+
+  Trial {
+    ring: Ring.new(sizes, options),
+    regions,
+    live: List.filled_by(sizes.size, node => node),
+    seen: List.filled(sizes.size, List.filled(sizes.size, 0)),
+  }
+}
+
+fn Trial.write(edit self, node: Int, offset: Int, bytes: [u8]) {
+  edit region = @regions[node]
+  region.draft[offset..offset + bytes.size].copy_from(bytes)
+  @ring.write(node, region.start + offset, bytes)
+}
+
+fn Trial.publish(edit self, node: Int) {
+  edit region = @regions[node]
+  if region.draft != region.updates[region.updates.size - 1].bytes {
+    region.updates.push(Update { bytes: region.draft, published_at: @ring.now })
+  }
+
+  expect @ring.publish(node) == region.updates.size - 1
+}
+
+fn Trial.kill(edit self, node: Int) {
+  @ring.kill(node)
+  @live.retain(other => other != node)
+  @recovered_at = @ring.now + @ring.recovery_bound()
+}
+
+fn Trial.tick(edit self) {
+  @ring.run(1)
+  for reader in @live {
+    memory = @ring.memory(reader)
+    for owner, region in @regions {
+      version = @ring.version(reader, owner)
+      expect memory[region.start..region.start + region.draft.size] == region.updates[version].bytes
+      expect version >= @seen[reader][owner]
+      @seen[reader][owner] = version
+
+      if @live.has(owner) and region.updates.get(version + 1) is some(missing) {
+        expect @ring.now < max(missing.published_at, @recovered_at) + @ring.delay_bound(owner)
+      }
+    }
+  }
+}
+
+// With nothing more published, the ring has to go quiet in time, and with every copy the same.
+fn Trial.finish(edit self) {
+  slowest = List.filled_by(@regions.size, node => @ring.delay_bound(node)).max() else 0
+  deadline = max(@ring.now, @recovered_at) + slowest
+  @tick()
+  while not @ring.is_quiet {
+    expect @ring.now < deadline
+    @tick()
+  }
+
+  for reader in @live {
+    expect @ring.memory(reader) == @ring.memory(@live[0])
+    for owner in @live {
+      expect @seen[reader][owner] == @regions[owner].updates.size - 1
+    }
+  }
+}
+
+fn Trial.write_at_random(edit self, node: Int, edit rng: random.Rng) {
+  size = @regions[node].draft.size
+  offset = rng.below(size + 1)
+  longest = if rng.chance(0.5) { size - offset } else { min(size - offset, 3) }
+  @write(node, offset, rng.bytes(rng.below(longest + 1)))
+}
+
+fn random_trial(edit rng: random.Rng) -> Trial {
+  sizes = List.filled_by(1 + rng.below(6), _ => if rng.chance(0.2) { 0 } else { rng.below(140) })
+  frame_words = 2 + rng.below(8)
+  buffer_words = frame_words + if rng.chance(0.5) { 0 } else { rng.below(20) }
+  link_delay = 1 + rng.below(if rng.chance(0.7) { 3 } else { 25 })
+  Trial.new(sizes, Options { link_delay, frame_words, buffer_words })
+}
+
+test "readers see whole updates, in order and in time, as nodes write and die" (seed: u32) {
+  var rng = random.new(seed)
+  var trial = random_trial(edit rng)
+  load = [0.01, 0.1, 0.9][rng.below(3)]
+
+  // Deaths come close together, so that they interrupt each other's recovery.
+  deaths_begin = rng.below(300)
+  deaths_end = deaths_begin + rng.below(60)
+  for tick in 0..deaths_end + rng.below(200) {
+    for node in copy trial.live {
+      if rng.chance(load) { trial.write_at_random(node, edit rng) }
+      if rng.chance(load) { trial.publish(node) }
+      if deaths_begin <= tick < deaths_end and rng.chance(0.02) { trial.kill(node) }
+    }
+
+    trial.tick()
+  }
+
+  trial.finish()
+}
+
+test "nodes that never stop sending can't starve another, even after a death" (seed: u32) {
+  var rng = random.new(seed)
+  options = Options { link_delay: 1, frame_words: 4, buffer_words: 4 + rng.below(5) }
+  var trial = Trial.new([400, 8, 8, 400], options)
+  death = rng.below(100)
+  for tick in 0..800 {
+    if tick == death { trial.kill(2) }
+    for node in copy trial.live {
+      trial.write(node, 0, List.filled(trial.regions[node].draft.size, u8(tick % 251)))
+      trial.publish(node)
+    }
+
+    trial.tick()
+  }
+
+  // The run has to be long enough for a starved node to miss its deadline.
+  expect trial.recovered_at + trial.ring.delay_bound(1) < 800
+  trial.finish()
+}
