@@ -187,23 +187,39 @@ pub fn Ring.run(edit self, ticks: Int) {
   require 0 <= ticks <= Int.max_value() - @now
 
   end = @now + ticks
-  @run_while_busy(end)
+  @run_while_busy(ticks)
   @now = end
 }
 
-// Runs until the ring is quiet.
-pub fn Ring.settle(edit self) { @run_while_busy(Int.max_value()) }
+// Runs until the ring is quiet. The clock may go past that moment, by less than two laps of the
+// links.
+pub fn Ring.settle(edit self) { @run_while_busy(Int.max_value() - @now) }
 
-fn Ring.run_while_busy(edit self, end: Int) {
-  while @now < end and not @is_quiet {
+// A node can run up to a link's delay ahead of the one before it, as its input is already on that
+// link. So the nodes take turns, each getting that far ahead, which lets a turn cover a whole lap.
+fn Ring.run_while_busy(edit self, ticks: Int) {
+  var horizon = 0, slowest = 0
+  while slowest < ticks and not @is_quiet {
+    slowest = horizon + @options.link_delay
     for id in 0..@nodes.size {
-      slot = @slot(id, @now)
-      if edit @nodes[id] is some(node) { @links[slot] = node.tick(@links[slot]) }
+      horizon += @options.link_delay
+      from = max(horizon - @links.size, 0)
+      to = min(horizon, ticks)
+      if from < to { @run_node(id, @now + from, to - from) }
     }
 
-    @now += 1
     @is_quiet = @nodes.all(node => node?.is_idle() else true) and @links.all(word => word is :idle)
   }
+
+  @now += min(horizon, ticks)
+}
+
+fn Ring.run_node(edit self, id: Size, first_tick: Int, ticks: Size) {
+  first = @slot(id, first_tick)
+  edit node = @nodes[id] else return
+  before_wrap = min(ticks, @links.size - first)
+  node.run(edit @links[first..first + before_wrap])
+  node.run(edit @links[..ticks - before_wrap])
 }
 
 // The slot that a node reads and then writes in a tick. The next node gets to it a link's delay

@@ -1,3 +1,5 @@
+import random
+
 test "a published write reaches every node" {
   var ring = Ring.new([4, 0, 3])
   ring.write(2, 5, "hi")
@@ -214,4 +216,58 @@ test "an update that one survivor has seen reaches the rest, though its sender i
   expect ring.memory(1) == [7] and ring.memory(3) == [0]
   ring.settle()
   expect ring.memory(3) == [7] and ring.version(3, 0) == 1
+}
+
+// The plain version of the ring. Each link is a queue, and in each tick each node moves one word.
+// `links[i]` leads to node i.
+type PlainRing { nodes: List<Node?>, links: List<List<Word>> }
+
+fn PlainRing.tick(edit self) {
+  for id in 0..@nodes.size {
+    var words = [@links[id].remove(0)]
+    if edit @nodes[id] is some(node) { node.run(edit words) }
+    @links[(id + 1) % @links.size].push(words[0])
+  }
+}
+
+test "running a lap at a time is the same as moving one word at a time" (seed: u32) {
+  var rng = random.new(seed)
+  count = 1 + rng.below(5)
+  link_delay = 1 + rng.below(12)
+  frame_words = 2 + rng.below(8)
+  options = Options { link_delay, frame_words, buffer_words: frame_words + rng.below(10) }
+  var ring = Ring.new(List.filled(count, 100), options)
+  var plain = PlainRing {
+    nodes: ring.nodes,
+    links: List.filled(count, List.filled(link_delay, Word.idle)),
+  }
+
+  for _ in 0..30 {
+    id = rng.below(count)
+    if id > 0 and ring.is_alive(id) and rng.chance(0.1) {
+      ring.kill(id)
+      plain.nodes[id] = none
+      plain.links[id][0] = :purge(Route { origin: u8(id) })
+    } else if edit plain.nodes[id] is some(node) {
+      offset = rng.below(100)
+      bytes = rng.bytes(rng.below(101 - offset))
+      ring.write(id, id * 100 + offset, bytes)
+      ring.publish(id)
+      node.write(offset, bytes)
+      node.publish()
+    }
+
+    before = ring.now
+    if rng.chance(0.1) {
+      ring.settle()
+    } else {
+      ring.run(rng.below(if rng.chance(0.5) { 4 } else { 90 }))
+    }
+
+    for _ in before..ring.now { plain.tick() }
+    expect ring.nodes == plain.nodes
+    for node, link in plain.links {
+      for ahead, word in link { expect ring.links[ring.slot(node, ring.now + ahead)] == word }
+    }
+  }
 }

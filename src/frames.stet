@@ -77,30 +77,7 @@ pub fn Inbox.new(ring_size: RingSize) -> Inbox {
   Inbox { assemblies: List.filled(ring_size, Assembly {}) }
 }
 
-// Takes the next word from the link. If that completes an update, calls `deliver` with the update
-// and the head of its last frame.
-pub fn Inbox.receive(edit self, word: Word, deliver: fn([u8], Head)) {
-  match word {
-    :head(head) => @begin_frame(head)
-    :data(value) => {
-      head = @head else return
-      edit assembly = @assemblies[head.route.origin]
-      assembly.bytes.put_le64(value)
-      @words_to_come -= 1
-      if @words_to_come > 0 { return }
-
-      @head = none
-      if head.is_last {
-        deliver(assembly.bytes, head)
-      } else {
-        assembly.next_serial = head.serial +% 1
-      }
-    }
-    :idle | :purge(_) => @head = none
-  }
-}
-
-fn Inbox.begin_frame(edit self, head: Head) {
+pub fn Inbox.begin_frame(edit self, head: Head) {
   edit assembly = @assemblies[head.route.origin]
   if head.is_first { assembly.bytes.clear() }
   @head = if head.is_first or assembly.next_serial == head.serial { head } else { none }
@@ -108,4 +85,32 @@ fn Inbox.begin_frame(edit self, head: Head) {
 
   // If this frame is cut short, what follows it mustn't be joined on.
   assembly.next_serial = none
+}
+
+// Says that something other than data has arrived, so any frame that was arriving is cut short.
+pub fn Inbox.end_frame(edit self) { @head = none }
+
+// Takes the run of data that `words` begins with, and returns its length. If that completes an
+// update, calls `deliver` with the update and the head of its last frame.
+pub fn Inbox.receive_data(edit self, words: [Word], deliver: fn([u8], Head)) -> Size {
+  head = @head else return words.find_where(word => word is not :data(_)) else words.size
+  edit assembly = @assemblies[head.route.origin]
+  var count = 0
+  for word in words.first_items(@words_to_come) {
+    :data(value) = word else break
+    assembly.bytes.put_le64(value)
+    count += 1
+  }
+
+  @words_to_come -= count
+  if @words_to_come == 0 {
+    @head = none
+    if head.is_last {
+      deliver(assembly.bytes, head)
+    } else {
+      assembly.next_serial = head.serial +% 1
+    }
+  }
+
+  count
 }

@@ -13,7 +13,11 @@ fn Outbox.send(edit self, words: Size, fill: u8) -> List<Word> {
 fn delivered(words: [Word]) -> List<List<u8>> {
   var inbox = Inbox.new(2), updates = List<List<u8>>()
   for word in words {
-    inbox.receive(word, (update, _) => updates.push(copy update))
+    match word {
+      :head(head) => inbox.begin_frame(head)
+      :data(_) => _ = inbox.receive_data([word], (update, _) => updates.push(copy update))
+      :idle | :purge(_) => inbox.end_frame()
+    }
   }
 
   updates

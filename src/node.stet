@@ -3,7 +3,7 @@ import ./changes { Changes, Span }
 import ./frames { Inbox, Outbox }
 import ./insertion { InsertionBuffer }
 import ./mirror { Mirror }
-import ./wire { FrameSize, RingSize, Route, Word, links_between }
+import ./wire { FrameSize, Head, RingSize, Route, Word, links_between }
 
 // What a node has put on the ring itself. `words` includes the frames' heads.
 pub data Traffic { frames: Int = 0, words: Int = 0 }
@@ -67,52 +67,113 @@ pub fn Node.is_idle(self) -> Bool {
     and @regions_inherited == @dead_before
 }
 
-// Takes a word from the link before the node, and returns the word for the link after it.
-pub fn Node.tick(edit self, arrived: Word) -> Word {
-  @inbox.receive(arrived, (update, head) => {
-    if head.route.origin == @id { @outbox.confirm(head.serial) } else { @mirror.apply(update) }
-  })
-
-  passing = @to_pass_on(arrived)
-  if passing is :purge(_) {
-    // The buffer is emptied too. It drains into the gaps that the node's own frames leave when they
-    // return, and those frames may now be lost, so on a busy ring it might never drain.
-    @buffer.purge()
-    @outbox.restart()
-    return passing
+// Runs for one tick for each word, and replaces the word that arrives with the one that goes out.
+//
+// It's faster to receive many words and then transmit in their place than to alternate. Only two
+// arrivals affect the transmitter, so it catches up before each: a purge, and the end of an update
+// of its own.
+pub fn Node.run(edit self, edit words: [Word]) {
+  var at = 0, transmitted = 0
+  while at < words.size {
+    match words[at] {
+      :idle => {
+        @inbox.end_frame()
+        at += 1
+        while at < words.size and words[at] is :idle { at += 1 }
+      }
+      :head(head) => {
+        words[at] = @receive_head(head)
+        at += 1
+      }
+      :data(_) => {
+        (count, returned) = @receive_data(edit words[at..])
+        at += count
+        if returned is some(serial) {
+          @transmit(edit words[transmitted..at - 1])
+          transmitted = at - 1
+          @outbox.confirm(serial)
+        }
+      }
+      :purge(route) => {
+        @transmit(edit words[transmitted..at])
+        words[at] = @receive_purge(route)
+        transmitted = if words[at] is :idle { at } else { at + 1 }
+        at += 1
+      }
+    }
   }
 
-  if @outbox.is_empty() { @load_outbox() }
-
-  if @buffer.is_speaking() {
-    @buffer.hold(passing)
-    @traffic.words += 1
-    @outbox.next_data()
-  } else if @outbox.next_frame_size() is some(size) and @buffer.try_start(size, passing) {
-    @buffer.hold(passing)
-    @traffic.frames += 1
-    @traffic.words += 1
-    @outbox.next_head(size)
-  } else {
-    @buffer.pass(passing)
-  }
+  @transmit(edit words[transmitted..])
 }
 
 // A frame that has been all the way around is replaced by a gap.
-fn Node.to_pass_on(edit self, arrived: Word) -> Word {
-  match arrived {
-    :head(head) => {
-      onward = head.route.onward(@id, @ring_size)
-      @is_forwarding = onward is not none
-      if onward is some(route) { :head(wire.Head { ..head, route }) } else { :idle }
+fn Node.receive_head(edit self, head: Head) -> Word {
+  @inbox.begin_frame(head)
+  onward = head.route.onward(@id, @ring_size)
+  @is_forwarding = onward is not none
+  if onward is some(route) { :head(Head { ..head, route }) } else { :idle }
+}
+
+// Takes the run of data that `words` begins with. Returns its length, and the serial of its frame
+// if it ends an update that this node sent.
+fn Node.receive_data(edit self, edit words: [Word]) -> (Size, u32?) {
+  var returned: u32? = none
+  count = @inbox.receive_data(words, (update, head) => {
+    if head.route.origin == @id { returned = head.serial } else { @mirror.apply(update) }
+  })
+
+  if not @is_forwarding { words[..count].fill(:idle) }
+  (count, returned)
+}
+
+// Returns the purge to send on at once, or a gap if it has been all the way around.
+fn Node.receive_purge(edit self, route: Route) -> Word {
+  @inbox.end_frame()
+  @is_forwarding = false
+  @count_dead_before(route)
+  onward = route.onward(@id, @ring_size) else return :idle
+
+  // The buffer is emptied too. It drains into the gaps that the node's own frames leave when they
+  // return, and those frames may now be lost, so on a busy ring it might never drain.
+  @buffer.purge()
+  @outbox.restart()
+  :purge(onward)
+}
+
+// Replaces each word that's to be passed on with the word that goes out in its tick.
+fn Node.transmit(edit self, edit words: [Word]) {
+  if words.is_empty() { return }
+  if @outbox.is_empty() { @load_outbox() }
+
+  var at = 0
+  while at < words.size {
+    if @buffer.is_speaking() {
+      count = min(@buffer.words_to_speak, words.size - at)
+      for edit word in words[at..at + count] {
+        @buffer.hold(word)
+        word = @outbox.next_data()
+      }
+
+      @traffic.words += count
+      at += count
+    } else if @outbox.next_frame_size() is some(size) {
+      while at < words.size and not @buffer.try_start(size, words[at]) {
+        words[at] = @buffer.pass(words[at])
+        at += 1
+      }
+
+      if at == words.size { return }
+      @buffer.hold(words[at])
+      words[at] = @outbox.next_head(size)
+      @traffic.frames += 1
+      @traffic.words += 1
+      at += 1
+    } else if @buffer.size > 0 {
+      words[at] = @buffer.pass(words[at])
+      at += 1
+    } else {
+      return  // With nothing to say and nothing waiting, the rest go straight through.
     }
-    :purge(route) => {
-      @count_dead_before(route)
-      @is_forwarding = false
-      if route.onward(@id, @ring_size) is some(onward) { :purge(onward) } else { :idle }
-    }
-    :data(_) if @is_forwarding => arrived
-    :data(_) | :idle => :idle
   }
 }
 
