@@ -76,6 +76,7 @@ pub type Ring {
   // Whether everything that was published has been delivered, and no frame is left on the ring.
   pub readonly is_quiet: Bool = true,
 }
+  claim @regions.size == @nodes.size
 
 // Makes a node for each size, numbered from 0 in ring order. Their regions lie end to end, and
 // start as zeros. A node that only reads can have a size of 0.
@@ -110,6 +111,18 @@ pub fn Ring.is_alive(self, node: Int) -> Bool {
 // Writes to the node's own region, at an address in the whole array. Nobody can read the bytes
 // until they're published, not even this node.
 pub fn Ring.write(edit self, node: Int, address: Int, bytes: [u8]) fails Refusal {
+  claim succeeds
+    == ((old self).is_alive(node)
+      and @regions[node].start <= address
+      and address + bytes.size <= @regions[node].end)
+
+  // No node's memory changes.
+  claim every id, before in old @nodes {
+    if before is some(was) {
+      @nodes[id] is some(reader) and reader.mirror.bytes == was.mirror.bytes
+    }
+  }
+
   region = @region(node)
   edit owner = @live_node(node)
   if not (region.start <= address <= region.end - bytes.size) { fail :outside_region(node) }

@@ -13,7 +13,7 @@ pub type InsertionBuffer {
   // How many of the waiting words have already waited for one of the node's frames.
   overtaken: Size = 0,
 }
-  claim @front < @slots.size
+  claim @front < @slots.size and @overtaken <= @size
 
   // A word may arrive in every tick that the node has yet to speak for, and there's room for them.
   claim @size + @words_to_speak <= @slots.size
@@ -29,6 +29,18 @@ pub fn InsertionBuffer.is_speaking(self) -> Bool { @words_to_speak > 0 }
 // Begins a frame of the node's own in this tick, if the rules allow it. `passing` is the word that
 // has just arrived to be passed on.
 pub fn InsertionBuffer.try_start(edit self, frame_size: FrameSize, passing: Word) -> Bool {
+  claim if result {
+    old @size + frame_size <= @slots.size and @words_to_speak == frame_size
+  }
+
+  claim if not result { identical(self, old self) }
+  claim @waiting() == (old self).waiting()
+
+  // A node with an empty buffer is only kept waiting by a frame that's on its way through.
+  claim if old @size == 0 and old @words_to_speak == 0 and frame_size <= @slots.size {
+    result == (passing is not :data(_))
+  }
+
   has_room = @size + frame_size <= @slots.size
   is_between_frames = (if @size > 0 { @slots[@front] } else { passing }) is not :data(_)
 
@@ -44,6 +56,9 @@ pub fn InsertionBuffer.try_start(edit self, frame_size: FrameSize, passing: Word
 pub fn InsertionBuffer.hold(edit self, passing: Word) {
   require @is_speaking()
 
+  claim @waiting() == (old self).waiting() + unless_idle(passing)
+  claim @words_to_speak == old @words_to_speak - 1
+
   @words_to_speak -= 1
   @push(passing)
   @overtaken = @size
@@ -53,6 +68,14 @@ pub fn InsertionBuffer.hold(edit self, passing: Word) {
 // shorter when there's a gap in the passing traffic, such as the node's own frame leaves.
 pub fn InsertionBuffer.pass(edit self, passing: Word) -> Word {
   require not @is_speaking()
+
+  spec queue = (old self).waiting() + unless_idle(passing)
+
+  claim if queue.size == 0 {
+    result is :idle and @size == 0
+  } else {
+    [result] + @waiting() == queue
+  }
 
   if @size == 0 { return passing }
   oldest = @slots[@front]
@@ -82,4 +105,11 @@ fn InsertionBuffer.push(edit self, word: Word) {
 fn InsertionBuffer.slot_at(self, position: Size) -> Size {
   slot = @front + position
   if slot < @slots.size { slot } else { slot - @slots.size }
+}
+
+// The words in the buffer, oldest first.
+spec fn InsertionBuffer.waiting(self) -> [Word] { (@slots[@front..] + @slots[..@front])[..@size] }
+
+spec fn unless_idle(word: Word) -> [Word] {
+  if word is :idle { [] } else { [word] }
 }

@@ -20,6 +20,7 @@ pub type Mirror {
   pub readonly versions: List<Int>,
   pub readonly bytes: List<u8>,
 }
+  claim @versions.size == @regions.size
 
 // Puts regions of these sizes end to end.
 pub fn lay_out(region_sizes: [Int]) -> List<Span> {
@@ -72,6 +73,12 @@ fn Mirror.add_range(self, owner: u8, span: Span, edit update: List<u8>) {
 
 // Applies a complete update in one step, unless this copy already has it or a later one.
 pub fn Mirror.apply(edit self, update: [u8]) {
+  // An update never takes a region back to an older version, or touches another node's.
+  claim every node, version in old @versions { @versions[node] >= version }
+  claim every address, byte in old @bytes {
+    @regions[update[0]].start <= address < @regions[update[0]].end or @bytes[address] == byte
+  }
+
   owner = update[0]
   version = Int(update.load_le64(0) >> 8)
   if version <= @versions[owner] { return }

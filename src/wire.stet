@@ -29,6 +29,7 @@ pub data Route { origin: u8, reached: u8 = 0 }
 pub fn Route.onward(self, node: u8, ring_size: RingSize) -> Route? {
   require @origin < ring_size, node < ring_size
 
+  claim (result is none) == (links_between(@origin, node, ring_size) <= @reached)
   claim if node == @origin { result is none }
   claim if result is some(next) {
     next.origin == @origin and @reached < next.reached < ring_size
