@@ -218,6 +218,50 @@ test "an update that one survivor has seen reaches the rest, though its sender i
   expect ring.memory(3) == [7] and ring.version(3, 0) == 1
 }
 
+test "the largest ring works with the longest frames, and after its last and first nodes die" {
+  var sizes = List.filled(256, 0)
+  for node in [0, 1, 254, 255] { sizes[node] = 2100 }
+  var ring = Ring.new(sizes, Options { link_delay: 1, frame_words: 256, buffer_words: 256 })
+  for node in [0, 255] {
+    ring.write(node, ring.region(node).start, [1; 2100])
+    ring.publish(node)
+  }
+
+  ring.settle()
+  for node in [1, 254] {
+    ring.write(node, ring.region(node).start, [1; 2100])
+    ring.publish(node)
+  }
+
+  ring.run(100)
+  ring.kill(255)
+  ring.kill(0)
+  ring.run(ring.recovery_bound() + ring.delay_bound(1))
+  expect ring.is_quiet
+  for node in 1..255 { expect ring.memory(node) == [1; 8400] }
+}
+
+test "the delay bound is within a few times of what a saturated ring takes" {
+  var ring = Ring.new([1024; 8])
+  for node in 0..8 {
+    ring.write(node, node * 1024, [1; 1024])
+    ring.publish(node)
+  }
+
+  // Each update has to wait for the one before it.
+  ring.run(1)
+  for node in 0..8 {
+    ring.write(node, node * 1024, [2; 1024])
+    ring.publish(node)
+  }
+
+  expect ring.delay_bound(0) == 5760
+  ring.run(5760 / 3)
+  expect ring.version(7, 0) == 1
+  ring.run(5760 / 3)
+  expect ring.is_quiet and ring.memory(7) == [2; 8192]
+}
+
 // The plain version of the ring. Each link is a queue, and in each tick each node moves one word.
 // `links[i]` leads to node i.
 type PlainRing { nodes: List<Node?>, links: List<List<Word>> }
