@@ -73,6 +73,8 @@ fn Mirror.add_range(self, owner: u8, span: Span, edit update: List<u8>) {
 
 // Applies a complete update in one step, unless this copy already has it or a later one.
 pub fn Mirror.apply(edit self, update: [u8]) {
+  require @is_well_formed(update)
+
   // An update never takes a region back to an older version, or touches another node's.
   claim every node, version in old @versions { @versions[node] >= version }
   claim every address, byte in old @bytes {
@@ -97,9 +99,25 @@ pub fn Mirror.apply(edit self, update: [u8]) {
   @versions[owner] = version
 }
 
+// Whether an update names a region, and each of its ranges is complete and inside that region.
+fn Mirror.is_well_formed(self, update: [u8]) -> Bool {
+  if update.size < update_header_size { return false }
+  region = @regions.get(update[0]) else return false
+  var at = update_header_size
+  while update.size - at >= range_header_size {
+    size = Int(update.load_le32(at + 4))
+    if update.load_le32(at) + size > region.size() { return false }
+    at += range_header_size + size
+  }
+
+  at <= update.size
+}
+
 // Makes the owner's copy of its region equal to `draft`, which differs from it only in the blocks
 // that `written` lists, and marks the bytes that changed. If any did, that's a new version.
 pub fn Mirror.publish(edit self, owner: u8, draft: [u8], written: Changes, edit changed: Changes) {
+  require draft.size == @regions[owner].size()
+
   Span { start, end } = @regions[owner]
   edit region = @bytes[start..end]
   var has_changed = false
