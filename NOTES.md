@@ -20,3 +20,15 @@
 5. A live node's update reaches every live node within a delay that's known in advance, however much
    the others send.
 6. Once the ring is quiet, all live nodes hold the same bytes, whoever died and whenever.
+
+## Other rules
+- A publish that changes no byte sends nothing and keeps the version, so a heartbeat needs a counter.
+- A node sees its own update as soon as it publishes it.
+- A dead node's region stays readable, at the latest version that any survivor received. Its later
+  updates and its unpublished writes are lost.
+- A dead node's region is sent again before its neighbor's own next update.
+- A bypassed node's links keep their delay. When the last node dies, the links are emptied.
+- `settle` may move the clock past the moment that the ring went quiet, by less than two laps of the
+  links. `run` is exact.
+- Running for a negative number of ticks, or past the largest Int, is the caller's bug and panics.
+- `link_delay` and `buffer_words` are each under 2^32.
