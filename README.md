@@ -80,6 +80,7 @@ each compared with a plain version too.
 Most indexes and sums are checked at run time, as is each update's form before it's applied.
 
 ## Speed
-bench/main.stet times the simulation. Moving a word past a node takes roughly 10 to 20 ns, so a step
-in which 8 nodes each change 384 bytes takes about 50 µs. Time in which the ring is quiet costs
-nothing. Every node holds the whole array, and up to twice as much again for updates as they arrive.
+bench/main.stet times the simulation. Moving a word past a node takes roughly 10 ns, so a step in
+which 8 nodes each change 384 bytes takes about 40 µs. Time in which the ring is quiet costs nothing.
+Every node holds the whole array, a draft of its own region, and room for the largest update that it
+has had from each sender.

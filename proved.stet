@@ -11,6 +11,7 @@ pub fn times_passed_on(origin: u8, nodes: [u8], ring_size: RingSize) -> Int {
 
   var route = Route { origin }, count = 0
   for node in nodes {
+    // Each pass takes the frame at least one link farther from its origin, which can't go on.
     invariant route.origin == origin and count <= route.reached < ring_size
 
     route = route.onward(node, ring_size) else break
