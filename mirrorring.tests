@@ -315,3 +315,50 @@ test "running a lap at a time is the same as moving one word at a time" (seed: u
     }
   }
 }
+
+test "a byte far into a region arrives at its own address" {
+  var ring = Ring.new([70_000, 0, 70_000]), expected = List.filled(140_000, u8(0))
+  address = each(255, 256, 65_535, 65_536, 66_000, 69_999, 70_000, 136_000, 139_999)
+  owner = if address < 70_000 { 0 } else { 2 }
+  ring.write(owner, address, [7])
+  ring.publish(owner)
+  ring.settle()
+  expected[address] = 7
+  for reader in 0..3 { expect ring.memory(reader) == expected }
+}
+
+test "an update of more than 65536 frames arrives whole" {
+  size = 530_000
+  var ring = Ring.new([3, size], Options { link_delay: 50, frame_words: 2 })
+  bytes = List.filled_by(size, at => u8(1 + at % 251))
+  ring.write(1, 3, bytes)
+  ring.publish(1)
+  ring.settle()
+  expect ring.traffic(1).frames > 65_536 and ring.memory(0)[3..] == bytes
+}
+
+test "a dead node's large region is sent again in full" {
+  var ring = Ring.new([70_000, 0, 0, 0], Options { link_delay: 10 })
+  bytes = List.filled_by(70_000, at => u8(1 + at % 251))
+  ring.write(0, 0, bytes)
+  ring.publish(0)
+  while ring.version(1, 0) == 0 { ring.run(1) }
+
+  // The last frame is lost in node 2, so node 3 can only get the region from node 1.
+  ring.kill(2)
+  ring.kill(0)
+  ring.run(9)
+  expect ring.version(3, 0) == 0
+  ring.settle()
+  expect ring.memory(3) == bytes
+}
+
+test "each update of a long run reaches the reader" {
+  var ring = Ring.new([4, 0], Options { link_delay: 1 })
+  for step in 1..=66_000 {
+    ring.write(0, 0, u32(step).le_bytes())
+    expect ring.publish(0) == step
+    ring.run(10)
+    expect ring.is_quiet and ring.version(1, 0) == step and ring.memory(1).load_le32(0) == step
+  }
+}

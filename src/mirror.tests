@@ -60,3 +60,12 @@ test "no spacing of changes makes an update larger than the region" {
   for at in 0..256 by stride { writes.push((u8(at), 1)) }
   expect mirror.change(writes).size <= max_update_words(256) * 8
 }
+
+test "a version can carry into any bit of its 7 bytes" {
+  version = 1 << each(1..56)
+  var owner = Mirror.new(lay_out([3, 40]))
+  owner.versions[1] = version - 1
+  var reader = copy owner
+  reader.apply(owner.change([(0, 1)]))
+  expect reader.versions == [0, version] and reader == owner
+}
