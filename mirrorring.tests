@@ -362,3 +362,53 @@ test "each update of a long run reaches the reader" {
     expect ring.is_quiet and ring.version(1, 0) == step and ring.memory(1).load_le32(0) == step
   }
 }
+
+fn Ring.fill_region(edit self, node: Int, byte: u8) {
+  region = @region(node)
+  @write(node, region.start, List.filled(region.size(), byte))
+  @publish(node)
+}
+
+// The nodes before `heir` die, and those after it saturate the ring. Returns the ticks from the
+// deaths until all have an update of the heir's, which waits while it sends the dead regions.
+fn Ring.ticks_to_recover(edit self, heir: Int) -> Int {
+  for node in 0..heir { @fill_region(node, 1) }
+  @settle()
+  died_at = @now
+  for node in 0..heir { @kill(node) }
+  for node in heir + 1..@node_count() { @fill_region(node, 1) }
+  @run(50)
+  @fill_region(heir, 1)
+  while @version(@node_count() - 1, heir) == 0 { @run(1) }
+  @now - died_at
+}
+
+test "the recovery bound covers sending a large dead region on a saturated ring" {
+  var ring = Ring.new([65_536, 8, 65_536, 65_536])
+  ticks = ring.ticks_to_recover(1)
+  expect ticks <= ring.recovery_bound() + ring.delay_bound(1)
+
+  // The ring really was saturated, and the bound is within a few times of what it took.
+  expect ring.recovery_bound() < 4 * ticks
+}
+
+test "the recovery bound covers every dead region that one node has to send" {
+  dead = each(1..=4)
+  sizes = List.filled(dead, 2048) + [8] + List.filled(10, 32_768)
+  var ring = Ring.new(sizes, Options { link_delay: 1, frame_words: 2, buffer_words: 2 })
+  ticks = ring.ticks_to_recover(dead)
+  expect ticks <= ring.recovery_bound() + ring.delay_bound(dead)
+  expect ring.recovery_bound() < 3 * ticks
+}
+
+test "the recovery bound is two laps of the links, and the time to send each dead region once" {
+  var ring = Ring.new([1024, 0, 4096, 8], Options { link_delay: 10 })
+  expect ring.recovery_bound() == 80
+
+  // A frame may take a lap of 4 * (10 + 16 + 16) ticks and 32 more. These regions take 9 and 35.
+  ring.kill(0)
+  expect ring.recovery_bound() == 80 + 9 * 200
+  ring.settle()
+  ring.kill(2)
+  expect ring.recovery_bound() == 80 + (9 + 35) * 200
+}

@@ -146,3 +146,33 @@ test "nodes that never stop sending can't starve another, even after a death" (s
   expect trial.recovered_at + trial.ring.delay_bound(1) < 800
   trial.finish()
 }
+
+test "a small region is on time after large ones die, on a ring that stays saturated" (seed: u32) {
+  var rng = random.new(seed)
+  dead = 1 + rng.below(2)
+  sizes = List.filled_by(dead, _ => 200 + rng.below(400)) + [8, 300, 300]
+  frame_words = 2 + rng.below(4)
+  var trial = Trial.new(sizes, Options { link_delay: 1, frame_words, buffer_words: frame_words })
+  for node in 0..dead {
+    trial.write(node, 0, List.filled(sizes[node], u8(1)))
+    trial.publish(node)
+  }
+
+  trial.finish()
+
+  // The first death is at once, and a second one interrupts the recovery from it.
+  var victims = List.filled_by(dead, node => node)
+  rng.shuffle(edit victims)
+  while not victims.is_empty()
+      or trial.ring.now < trial.recovered_at + trial.ring.delay_bound(dead) {
+    if victims.pop() is some(node) { trial.kill(node) }
+    for node in dead..sizes.size {
+      trial.write(node, 0, rng.bytes(sizes[node]))
+      trial.publish(node)
+    }
+
+    for _ in 0..1 + rng.below(40) { trial.tick() }
+  }
+
+  trial.finish()
+}
