@@ -21,9 +21,31 @@ pub type Mirror {
   pub readonly bytes: List<u8>,
 }
   claim @versions.size == @regions.size
+  claim are_laid_out(@regions, @bytes.size)
+
+// The regions are in order inside an array of this size, and no two overlap.
+pub spec fn are_laid_out(regions: [Span], size: Int) -> Bool {
+  every node, region in regions {
+    region.start <= region.end <= size
+      and every earlier in 0..node { regions[earlier].end <= region.start }
+  }
+}
+
+// This copy of a node's region.
+pub spec fn Mirror.region(self, owner: Int) -> [u8] {
+  require 0 <= owner < @regions.size
+
+  @bytes[@regions[owner].start..@regions[owner].end]
+}
 
 // Puts regions of these sizes end to end.
 pub fn lay_out(region_sizes: [Int]) -> List<Span> {
+  require region_sizes.all(size => size >= 0)
+
+  claim result.size == region_sizes.size
+  claim every node, size in region_sizes { result[node].end - result[node].start == size }
+  claim are_laid_out(result, result.last()?.end else 0)
+
   var regions = List<Span>(), total = 0
   for size in region_sizes {
     regions.push(Span { start: total, end: total + size })
@@ -34,7 +56,9 @@ pub fn lay_out(region_sizes: [Int]) -> List<Span> {
 }
 
 pub fn Mirror.new(regions: [Span]) -> Mirror {
-  bytes = List.filled(regions.sum(region => region.size()), u8(0))
+  proved require are_laid_out(regions, regions.last()?.end else 0)
+
+  bytes = List.filled(regions.last()?.end else 0, u8(0))
   Mirror { regions: copy regions, versions: List.filled(regions.size, 0), bytes }
 }
 
@@ -75,6 +99,19 @@ fn Mirror.add_range(self, owner: u8, span: Span, edit update: List<u8>) {
 pub fn Mirror.apply(edit self, update: [u8]) {
   require @is_well_formed(update)
 
+  spec named = update[0]
+  spec is_newer = version_of(update) > old @versions[named]
+
+  // All of a newer update is applied, and none of any other.
+  claim if is_newer {
+    @versions == (old @versions).with_item_at(named, version_of(update))
+      and every offset, byte in (old self).region(named) {
+        @region(named)[offset] == (byte_in_ranges(update[update_header_size..], offset) else byte)
+      }
+  } else {
+    identical(self, old self)
+  }
+
   // An update never takes a region back to an older version, or touches another node's.
   claim every node, version in old @versions { @versions[node] >= version }
   claim every address, byte in old @bytes {
@@ -89,6 +126,12 @@ pub fn Mirror.apply(edit self, update: [u8]) {
   edit region = @bytes[start..end]
   var at = update_header_size
   while update.size - at >= range_header_size {
+    invariant at <= update.size
+    invariant every offset, byte in (old self).region(owner) {
+      (byte_in_ranges(update[at..], offset) else region[offset])
+        == (byte_in_ranges(update[update_header_size..], offset) else byte)
+    }
+
     offset = Int(update.load_le32(at))
     size = Int(update.load_le32(at + 4))
     at += range_header_size
@@ -97,6 +140,24 @@ pub fn Mirror.apply(edit self, update: [u8]) {
   }
 
   @versions[owner] = version
+}
+
+pub spec fn version_of(update: [u8]) -> Int {
+  require update.size >= update_header_size
+
+  Int(update.load_le64(0)) / 256
+}
+
+// The byte that an update's ranges have for an offset in its region, or none if they leave it out.
+pub spec fn byte_in_ranges(ranges: [u8], offset: Int) -> u8? {
+  decreases ranges.size
+
+  if ranges.size < range_header_size { return none }
+  start = Int(ranges.load_le32(0))
+  size = Int(ranges.load_le32(4))
+  if ranges.size < range_header_size + size { return none }
+  if byte_in_ranges(ranges[range_header_size + size..], offset) is some(byte) { return byte }
+  if start <= offset < start + size { ranges[range_header_size + offset - start] } else { none }
 }
 
 // Whether an update names a region, and each of its ranges is complete and inside that region.

@@ -2,7 +2,7 @@
 import ./changes { Changes, Span }
 import ./frames { Inbox, Outbox }
 import ./insertion { InsertionBuffer }
-import ./mirror { Mirror }
+import ./mirror { Mirror, are_laid_out }
 import ./wire { FrameSize, Head, RingSize, Route, Word, links_between }
 
 // What a node has put on the ring itself. `words` includes the frames' heads.
@@ -35,6 +35,8 @@ pub type Node {
 }
 
 pub fn Node.new(id: u8, regions: [Span], frame_size: FrameSize, buffer_size: Size) -> Node {
+  proved require are_laid_out(regions, regions.last()?.end else 0)
+
   Node {
     id,
     ring_size: regions.size,
