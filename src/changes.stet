@@ -11,7 +11,10 @@ pub fn Span.size(self) -> Int { @end - @start }
 // Each block has a mask with a bit for each of its bytes. `blocks` lists those whose mask isn't 0.
 pub type Changes { masks: List<u64>, pub readonly blocks: List<Size> = [] }
   claim every block in @blocks { block < @masks.size }
-  claim every block, mask in @masks { mask == 0 or @blocks.has(block) }
+  claim every block, mask in @masks { (mask != 0) == @blocks.has(block) }
+  claim every j in 0..@blocks.size {
+    every i in 0..j { @blocks[i] != @blocks[j] }
+  }
 
 pub spec fn Changes.is_marked(self, at: Int) -> Bool {
   0 <= at < @masks.size * block_size and has_bit(@masks[at / block_size], at % block_size)
@@ -65,36 +68,130 @@ pub fn Changes.mark(edit self, span: Span) {
 pub fn Changes.clear(edit self) {
   claim every at: Size { not @is_marked(at) }
 
-  for block in @blocks { @masks[block] = 0 }
+  for index, block in @blocks {
+    invariant every other, mask in @masks {
+      mask == 0 or (old @masks[other] != 0 and not @blocks[..index].has(other))
+    }
+
+    @masks[block] = 0
+  }
+
   @blocks.clear()
 }
 
-// Visits spans that cover the marked bytes, in order, and then forgets them. Changes with at most
+// Lists spans that cover the marked bytes, in order, and then forgets them. Changes with at most
 // `max_gap` unchanged bytes between them share a span.
-pub fn Changes.drain(edit self, max_gap: Size, visit: fn(Span)) {
+pub fn Changes.drain(edit self, max_gap: Size) -> List<Span> {
+  // No change is left out.
+  claim every at: Size {
+    if (old self).is_marked(at) { covers(result, at) }
+  }
+
+  // A span begins and ends with a change, and is too far from the next to be merged with it.
+  claim every span in result {
+    span.start < span.end
+      and (old self).is_marked(span.start)
+      and (old self).is_marked(span.end - 1)
+  }
+
+  claim every i in 1..result.size { result[i - 1].end + max_gap < result[i].start }
+  claim every at: Size { not @is_marked(at) }
+
   @blocks.sort()
-  var open: Span? = none
-  for block in @blocks {
+  var spans = List<Span>()
+  spans.reserve(@blocks.size)
+  for index, block in @blocks {
+    invariant every at: Size {
+      if @is_marked(at) and @blocks[..index].has(at / block_size) { covers(spans, at) }
+    }
+
+    invariant every span in spans {
+      span.start < span.end and @is_marked(span.start) and @is_marked(span.end - 1)
+    }
+
+    invariant every i in 1..spans.size { spans[i - 1].end + max_gap < spans[i].start }
+    invariant if spans.size > 0 {
+      index > 0 and spans[spans.size - 1].end <= (@blocks[index - 1] + 1) * block_size
+    }
+
+    prove if index > 0 { @blocks[index - 1] < block }
     var mask = @masks[block]
+    spec var done = 0
     while mask != 0 {
-      first = mask.trailing_zeros()
-      count = (~(mask >> first)).trailing_zeros()
-      start = block * block_size + first
-
-      // Adding the lowest set bit carries through its run of ones, and so clears that run.
-      mask &= mask +% (u64(1) << first)
-
-      if edit open is some(span) and start - span.end <= max_gap {
-        span.end = start + count
-      } else {
-        if open is some(span) { visit(span) }
-        open = Span { start, end: start + count }
+      invariant 0 <= done <= block_size
+      invariant every bit in 0..64 {
+        has_bit(mask, bit) == (bit >= done and has_bit(@masks[block], bit))
       }
+
+      invariant every at: Size {
+        if @is_marked(at)
+            and (@blocks[..index].has(at / block_size)
+              or block * block_size <= at < block * block_size + done) {
+          covers(spans, at)
+        }
+      }
+
+      invariant every span in spans {
+        span.start < span.end and @is_marked(span.start) and @is_marked(span.end - 1)
+      }
+
+      invariant every i in 1..spans.size { spans[i - 1].end + max_gap < spans[i].start }
+      invariant if spans.size > 0 { spans[spans.size - 1].end <= block * block_size + done }
+
+      (first, count) = take_lowest_run(edit mask)
+      start = block * block_size + first
+      prove has_bit(@masks[block], first)
+        and has_bit(@masks[block], first + count - 1)
+        and first >= done
+      prove @is_marked(start) and @is_marked(start + count - 1)
+      add_span(edit spans, Span { start, end: start + count }, max_gap)
+      spec done = first + count
     }
   }
 
-  if open is some(span) { visit(span) }
   @clear()
+  spans
+}
+
+pub spec fn covers(spans: [Span], at: Int) -> Bool {
+  any span in spans { span.start <= at < span.end }
+}
+
+// Adds a span that comes after all the others, and merges it with the last if they're near enough.
+inline fn add_span(edit spans: List<Span>, span: Span, max_gap: Size) {
+  proved require span.start < span.end
+  proved require if spans.last() is some(last) { last.start < last.end <= span.start }
+
+  claim every at: Size {
+    if covers(old spans, at) or span.start <= at < span.end { covers(spans, at) }
+  }
+
+  if edit spans.last() is some(last) and span.start - last.end <= max_gap {
+    last.end = span.end
+  } else {
+    spans.push(span)
+  }
+}
+
+// Clears the lowest run of ones, and returns its first bit and its length.
+inline fn take_lowest_run(edit mask: u64) -> (Int, Int) {
+  proved require mask != 0
+
+  claim 0 <= result.0 and 1 <= result.1 and result.0 + result.1 <= 64
+  claim every bit in 0..64 {
+    if bit < result.0 + result.1 {
+      has_bit(old mask, bit) == (bit >= result.0) and not has_bit(mask, bit)
+    } else {
+      has_bit(mask, bit) == has_bit(old mask, bit)
+    }
+  } by bits
+
+  first = mask.trailing_zeros()
+  count = (~(mask >> first)).trailing_zeros()
+
+  // Adding the lowest set bit carries through its run of ones, and so clears that run.
+  mask &= mask +% (u64(1) << first)
+  (first, count)
 }
 
 proof fn run_of_ones(first: Int, count: Int) {

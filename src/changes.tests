@@ -1,7 +1,5 @@
 fn Changes.drained(edit self, max_gap: Size) -> List<(Int, Int)> {
-  var spans = List<(Int, Int)>()
-  @drain(max_gap, span => spans.push((span.start, span.end)))
-  spans
+  @drain(max_gap).map(span => (span.start, span.end))
 }
 
 fn merged(marks: [(Size, Size)], max_gap: Size) -> List<(Int, Int)> {

@@ -72,7 +72,7 @@ pub fn max_update_words(region_size: Size) -> Size {
 // is sent along with its neighbors if that costs no more than another header would.
 pub fn Mirror.encode_changes(self, owner: u8, edit changes: Changes, edit update: List<u8>) {
   @begin_update(owner, edit update)
-  changes.drain(range_header_size, span => @add_range(owner, span, edit update))
+  for span in changes.drain(range_header_size) { @add_range(owner, span, edit update) }
   update.grow_to(update.size.round_up(word_size), 0)
 }
 
