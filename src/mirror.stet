@@ -178,11 +178,40 @@ fn Mirror.is_well_formed(self, update: [u8]) -> Bool {
 // that `written` lists, and marks the bytes that changed. If any did, that's a new version.
 pub fn Mirror.publish(edit self, owner: u8, draft: [u8], written: Changes, edit changed: Changes) {
   require draft.size == @regions[owner].size()
+  proved require marks_differences(written, @region(owner), draft)
+
+  spec was = (old self).region(owner)
+
+  // The owner sees all of its writes at once, and no other region changes.
+  claim @region(owner) == draft
+  claim every address, byte in old @bytes {
+    @regions[owner].start <= address < @regions[owner].end or @bytes[address] == byte
+  }
+
+  claim @versions == (old @versions).with_item_at(owner, old @versions[owner] + Int(draft != was))
+
+  // Just the bytes that changed are added to those that have to be sent.
+  claim every at: Size {
+    changed.is_marked(at)
+      == ((old changed).is_marked(at) or (at < draft.size and draft[at] != was[at]))
+  }
 
   Span { start, end } = @regions[owner]
   edit region = @bytes[start..end]
   var has_changed = false
-  for block in written.blocks {
+  for index, block in written.blocks {
+    spec done = written.blocks[..index]
+
+    invariant every at, byte in region {
+      byte == if done.has(at / changes.block_size) { draft[at] } else { was[at] }
+    }
+
+    invariant has_changed == (region != was)
+    invariant every at: Size {
+      changed.is_marked(at)
+        == ((old changed).is_marked(at) or (at < draft.size and region[at] != was[at]))
+    }
+
     from = block * changes.block_size
     to = min(from + changes.block_size, region.size)
     mask = differences(region[from..to], draft[from..to])
@@ -194,9 +223,17 @@ pub fn Mirror.publish(edit self, owner: u8, draft: [u8], written: Changes, edit 
   if has_changed { @versions[owner] += 1 }
 }
 
+// Every byte in which two copies of a region differ is marked.
+pub spec fn marks_differences(marks: Changes, a: [u8], b: [u8]) -> Bool {
+  a.size == b.size and every at in 0..a.size { a[at] == b[at] or marks.is_marked(at) }
+}
+
 // Bit i of the result is set if the two differ at byte i.
 fn differences(a: [u8], b: [u8]) -> u64 {
   require a.size == b.size, a.size <= changes.block_size
+
+  claim every at in 0..64 { has_bit(result, at) == (at < a.size and a[at] != b[at]) }
+  claim (result == 0) == (a == b)
 
   var mask: u64 = 0
   for at in 0..a.size { mask |= u64(Int(a[at] != b[at])) << at }

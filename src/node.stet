@@ -2,19 +2,19 @@
 import ./changes { Changes, Span }
 import ./frames { Inbox, Outbox }
 import ./insertion { InsertionBuffer }
-import ./mirror { Mirror, are_laid_out }
+import ./mirror { Mirror, are_laid_out, marks_differences }
 import ./wire { FrameSize, Head, RingSize, Route, Word, links_between }
 
 // What a node has put on the ring itself. `words` includes the frames' heads.
 pub data Traffic { frames: Int = 0, words: Int = 0 }
 
 pub type Node {
-  id: u8,
+  pub readonly id: u8,
   ring_size: RingSize,
   pub readonly mirror: Mirror,
 
   // The node's own region with its unpublished writes, and where those are.
-  draft: List<u8>,
+  pub readonly draft: List<u8>,
   written: Changes,
 
   // What has been published since the outbox was last loaded.
@@ -33,6 +33,10 @@ pub type Node {
   is_forwarding: Bool = false,
   pub readonly traffic: Traffic = Traffic {},
 }
+  claim @id < @mirror.regions.size
+
+  // No write is forgotten before it's published.
+  claim marks_differences(@written, @mirror.region(@id), @draft)
 
 pub fn Node.new(id: u8, regions: [Span], frame_size: FrameSize, buffer_size: Size) -> Node {
   proved require are_laid_out(regions, regions.last()?.end else 0)
@@ -52,6 +56,8 @@ pub fn Node.new(id: u8, regions: [Span], frame_size: FrameSize, buffer_size: Siz
 
 // `offset` is from the start of the node's region.
 pub fn Node.write(edit self, offset: Size, bytes: [u8]) {
+  claim @draft == (old @draft)[..offset] + bytes + (old @draft)[offset + bytes.size..]
+
   @draft[offset..offset + bytes.size].copy_from(bytes)
   @written.mark(Span { start: offset, end: offset + bytes.size })
 }
@@ -121,7 +127,15 @@ fn Node.receive_head(edit self, head: Head) -> Word {
 fn Node.receive_data(edit self, edit words: [Word]) -> (Size, u32?) {
   var returned: u32? = none
   count = @inbox.receive_data(words, (update, head) => {
-    if head.route.origin == @id { returned = head.serial } else { @mirror.apply(update) }
+    if head.route.origin == @id {
+      returned = head.serial
+    } else {
+      if update[0] == @id {
+        panic("another node sent the region of node {@id}, which is alive")
+      }
+
+      @mirror.apply(update)
+    }
   })
 
   if not @is_forwarding { words[..count].fill(:idle) }
