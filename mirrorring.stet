@@ -7,7 +7,7 @@
 pub module
 
 import ./src/changes
-import ./src/mirror { lay_out, max_region_size, max_update_words }
+import ./src/mirror { are_laid_out, lay_out, max_region_size, max_update_words }
 import ./src/node as station { Node }
 import ./src/wire { FrameSize, Route, Word, max_frame_words, max_nodes }
 
@@ -78,9 +78,41 @@ pub type Ring {
 }
   claim @regions.size == @nodes.size
 
+  // The nodes agree on who owns which addresses.
+  claim every id, node in @nodes {
+    if node is some(live) { live.id == id and live.mirror.regions == @regions }
+  }
+
+// No node has died or come back, and all that any has done is to get newer versions of the others'
+// regions.
+spec fn Ring.has_only_delivered(self, earlier: Ring) -> Bool {
+  @nodes.size == earlier.nodes.size and every id, node in earlier.nodes {
+    if node is some(was) {
+      @nodes[id] is some(now) and now.has_only_received(was)
+    } else {
+      @nodes[id] is none
+    }
+  }
+}
+
+// Every node but this one is just as it was.
+spec fn Ring.has_only_changed(self, node: Int, earlier: Ring) -> Bool {
+  @nodes.size == earlier.nodes.size
+    and every id, was in earlier.nodes { id == node or identical(@nodes[id], was) }
+}
+
 // Makes a node for each size, numbered from 0 in ring order. Their regions lie end to end, and
 // start as zeros. A node that only reads can have a size of 0.
 pub fn Ring.new(region_sizes: [Int], options: Options = Options {}) -> Ring fails SetupError {
+  // Each node gets a region of the size that it asked for, and no two overlap.
+  claim if succeeds {
+    result.regions.size == region_sizes.size
+      and are_laid_out(result.regions, result.regions.last()?.end else 0)
+      and every node, size in region_sizes {
+        result.is_alive(node) and result.regions[node].size() == size
+      }
+  }
+
   Options { link_delay, frame_words, buffer_words } = options
   if not (1 <= region_sizes.size <= max_nodes) { fail :bad_node_count(region_sizes.size) }
   for size in region_sizes {
@@ -123,6 +155,18 @@ pub fn Ring.write(edit self, node: Int, address: Int, bytes: [u8]) fails Refusal
     }
   }
 
+  // The bytes go to their own place in this node's draft, and nowhere else.
+  claim @has_only_changed(node, old self)
+  claim if succeeds {
+    offset = address - @regions[node].start
+    old @nodes[node] is some(was)
+      and @nodes[node] is some(writer)
+      and writer.draft == was.draft[..offset] + bytes + was.draft[offset + bytes.size..]
+      and identical(writer.mirror, was.mirror)
+  } else {
+    identical(self, old self)
+  }
+
   region = @region(node)
   edit owner = @live_node(node)
   if not (region.start <= address <= region.end - bytes.size) { fail :outside_region(node) }
@@ -132,6 +176,26 @@ pub fn Ring.write(edit self, node: Int, address: Int, bytes: [u8]) fails Refusal
 // Makes the node's writes into one update, which it sees at once and the others see as the ring
 // runs. Returns the region's version, which counts the updates that have changed it.
 pub fn Ring.publish(edit self, node: Int) -> ignorable Int fails Refusal {
+  claim succeeds == (old self).is_alive(node)
+  claim if fails { identical(self, old self) }
+
+  // Only the node's own copy of its own region changes, and it gets the whole draft.
+  claim @has_only_changed(node, old self)
+  claim if succeeds {
+    Span { start, end } = @regions[node]
+    was = (old self).memory(node)
+    old @nodes[node] is some(writer) and @memory(node) == was[..start] + writer.draft + was[end..]
+  }
+
+  // The version goes up by one if any byte changed.
+  claim if succeeds {
+    result == @version(node, node)
+      and result == (old self).version(node, node) + Int(@memory(node) != (old self).memory(node))
+      and every owner in 0..@nodes.size {
+        owner == node or @version(node, owner) == (old self).version(node, owner)
+      }
+  }
+
   edit owner = @live_node(node)
   owner.publish()
   has_work = not owner.is_idle()
@@ -153,6 +217,10 @@ pub fn Ring.traffic(self, node: Int) -> Traffic fails Refusal { @live_node(node)
 // Stops a node for good, even in the middle of a frame, and bypasses it. What was in its buffer is
 // lost, and the senders send it again. Its region stays as the latest update that a survivor got.
 pub fn Ring.kill(edit self, node: Int) fails Refusal {
+  claim succeeds == (old self).is_alive(node)
+  claim if fails { identical(self, old self) }
+  claim not @is_alive(node) and @has_only_changed(node, old self)
+
   _ = @live_node(node)
   @nodes[node] = none
   @is_quiet = @nodes.all(other => other is none)
@@ -199,6 +267,8 @@ fn Ring.transfer_bound(self, region: Span) -> Int {
 pub fn Ring.run(edit self, ticks: Int) {
   require 0 <= ticks <= Int.max_value() - @now
 
+  claim @has_only_delivered(old self) and @now == old @now + ticks
+
   end = @now + ticks
   @run_while_busy(ticks)
   @now = end
@@ -206,15 +276,25 @@ pub fn Ring.run(edit self, ticks: Int) {
 
 // Runs until the ring is quiet. The clock may go past that moment, by less than two laps of the
 // links.
-pub fn Ring.settle(edit self) { @run_while_busy(Int.max_value() - @now) }
+pub fn Ring.settle(edit self) {
+  claim @has_only_delivered(old self)
+
+  @run_while_busy(Int.max_value() - @now)
+}
 
 // A node can run up to a link's delay ahead of the one before it, as its input is already on that
 // link. So the nodes take turns, each getting that far ahead, which lets a turn cover a whole lap.
 fn Ring.run_while_busy(edit self, ticks: Int) {
+  claim @has_only_delivered(old self)
+
   var horizon = 0, slowest = 0
   while slowest < ticks and not @is_quiet {
+    invariant @has_only_delivered(old self)
+
     slowest = horizon + @options.link_delay
     for id in 0..@nodes.size {
+      invariant @has_only_delivered(old self)
+
       horizon += @options.link_delay
       from = max(horizon - @links.size, 0)
       to = min(horizon, ticks)
@@ -228,6 +308,8 @@ fn Ring.run_while_busy(edit self, ticks: Int) {
 }
 
 fn Ring.run_node(edit self, id: Size, first_tick: Int, ticks: Size) {
+  claim @has_only_delivered(old self)
+
   first = @slot(id, first_tick)
   edit node = @nodes[id] else return
   before_wrap = min(ticks, @links.size - first)

@@ -38,6 +38,14 @@ pub spec fn Mirror.region(self, owner: Int) -> [u8] {
   @bytes[@regions[owner].start..@regions[owner].end]
 }
 
+// No region has gone back to an older version, or changed without getting a newer one.
+pub spec fn Mirror.follows(self, earlier: Mirror) -> Bool {
+  @regions == earlier.regions and every owner, version in earlier.versions {
+    @versions[owner] >= version
+      and (@versions[owner] > version or @region(owner) == earlier.region(owner))
+  }
+}
+
 // Puts regions of these sizes end to end.
 pub fn lay_out(region_sizes: [Int]) -> List<Span> {
   require region_sizes.all(size => size >= 0)
@@ -114,6 +122,7 @@ pub fn Mirror.apply(edit self, update: [u8]) {
 
   // An update never takes a region back to an older version, or touches another node's.
   claim every node, version in old @versions { @versions[node] >= version }
+  claim @follows(old self)
   claim every address, byte in old @bytes {
     @regions[update[0]].start <= address < @regions[update[0]].end or @bytes[address] == byte
   }

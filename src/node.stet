@@ -54,6 +54,15 @@ pub fn Node.new(id: u8, regions: [Span], frame_size: FrameSize, buffer_size: Siz
   }
 }
 
+// All that running may do to what a node holds, which is to bring it newer versions of the others'
+// regions.
+pub spec fn Node.has_only_received(self, earlier: Node) -> Bool {
+  @id == earlier.id
+    and @mirror.follows(earlier.mirror)
+    and @mirror.versions[@id] == earlier.mirror.versions[@id]
+    and @draft == earlier.draft
+}
+
 // `offset` is from the start of the node's region.
 pub fn Node.write(edit self, offset: Size, bytes: [u8]) {
   claim @draft == (old @draft)[..offset] + bytes + (old @draft)[offset + bytes.size..]
@@ -81,8 +90,12 @@ pub fn Node.is_idle(self) -> Bool {
 // arrivals affect the transmitter, so it catches up before each: a purge, and the end of an update
 // of its own.
 pub fn Node.run(edit self, edit words: [Word]) {
+  claim @has_only_received(old self)
+
   var at = 0, transmitted = 0
   while at < words.size {
+    invariant @has_only_received(old self)
+
     match words[at] {
       :idle => {
         @inbox.end_frame()
@@ -125,6 +138,8 @@ fn Node.receive_head(edit self, head: Head) -> Word {
 // Takes the run of data that `words` begins with. Returns its length, and the serial of its frame
 // if it ends an update that this node sent.
 fn Node.receive_data(edit self, edit words: [Word]) -> (Size, u32?) {
+  claim @has_only_received(old self)
+
   var returned: u32? = none
   count = @inbox.receive_data(words, (update, head) => {
     if head.route.origin == @id {
