@@ -6,11 +6,11 @@
 //     owner: 1 byte, version: 7 bytes
 //     for each range: offset in the region: 4 bytes, size: 4 bytes, and then its bytes
 //     zeros, up to the end of a word
-import ./changes { Changes, Span }
+import ./changes { Changes, Span, covers }
+import ./ranges { are_whole_ranges, byte_in_ranges, range_header_size, ranges_fit, ranges_join }
 import ./wire { word_size }
 
 const update_header_size = 8
-const range_header_size = 8
 
 pub const max_region_size = 0xffff_ffff
 
@@ -79,28 +79,125 @@ pub fn max_update_words(region_size: Size) -> Size {
 // Replaces `update` with one that has the region's changed ranges, and forgets those changes. A gap
 // is sent along with its neighbors if that costs no more than another header would.
 pub fn Mirror.encode_changes(self, owner: u8, edit changes: Changes, edit update: List<u8>) {
+  claim @describes(update, owner)
+
+  // It brings up to date any copy that differs only in those changes.
+  claim every earlier: List<u8> {
+    if marks_differences(old changes, earlier, @region(owner)) {
+      turns_into(update, earlier, @region(owner))
+    }
+  }
+
   @begin_update(owner, edit update)
-  for span in changes.drain(range_header_size) { @add_range(owner, span, edit update) }
-  update.grow_to(update.size.round_up(word_size), 0)
+  spans = changes.drain(range_header_size)
+  for index, span in spans {
+    invariant @has_begun(update, owner)
+    invariant every offset: Size {
+      if covers(spans[..index], offset) {
+        byte_in_ranges(update[update_header_size..], offset) is not none
+      }
+    }
+
+    invariant update.size
+      <= update_header_size + if index == 0 { 0 } else { range_header_size + spans[index - 1].end }
+    invariant index == 0 or spans[index - 1].end <= @regions[owner].size()
+
+    @add_range(owner, span, edit update)
+  }
+
+  @end_update(owner, edit update)
 }
 
 // Replaces `update` with one that has the whole region, and so can follow any earlier version.
 pub fn Mirror.encode_region(self, owner: u8, edit update: List<u8>) {
+  claim @describes(update, owner)
+  claim every earlier: List<u8> {
+    if earlier.size == @region(owner).size { turns_into(update, earlier, @region(owner)) }
+  }
+
   @begin_update(owner, edit update)
   @add_range(owner, Span { start: 0, end: @regions[owner].size() }, edit update)
-  update.grow_to(update.size.round_up(word_size), 0)
+  @end_update(owner, edit update)
+}
+
+// The update is well formed, has this copy's version of the owner's region, and is no longer than
+// the delay bound allows for.
+pub spec fn Mirror.describes(self, update: [u8], owner: Int) -> Bool {
+  @has_header(update, owner)
+    and ranges_fit(update[update_header_size..], @region(owner).size)
+    and update.size % word_size == 0
+    and update.size / word_size <= max_update_words(@region(owner).size)
+}
+
+spec fn Mirror.has_header(self, update: [u8], owner: Int) -> Bool {
+  0 <= owner < @regions.size
+    and update.size >= update_header_size
+    and update[0] == owner
+    and version_of(update) == @versions[owner]
+}
+
+// The update so far is a header and whole ranges, whose bytes are those of this copy.
+spec fn Mirror.has_begun(self, update: [u8], owner: Int) -> Bool {
+  @has_header(update, owner)
+    and are_whole_ranges(update[update_header_size..])
+    and ranges_fit(update[update_header_size..], @region(owner).size)
+    and every offset, byte in @region(owner) {
+      (byte_in_ranges(update[update_header_size..], offset) else byte) == byte
+    }
 }
 
 fn Mirror.begin_update(self, owner: u8, edit update: List<u8>) {
+  claim @has_begun(update, owner) and update.size == update_header_size
+
   update.clear()
   update.put_le64((u64(@versions[owner]) << 8) | owner)
 }
 
 fn Mirror.add_range(self, owner: u8, span: Span, edit update: List<u8>) {
+  require span.end <= @regions[owner].size()
+  proved require @has_begun(update, owner)
+
+  claim @has_begun(update, owner)
+    and update.size == old update.size + range_header_size + span.size()
+  claim every offset: Size {
+    if span.start <= offset < span.end
+        or byte_in_ranges((old update)[update_header_size..], offset) is not none {
+      byte_in_ranges(update[update_header_size..], offset) is not none
+    }
+  }
+
   base = @regions[owner].start
   update.put_le32(u32(span.start))
   update.put_le32(u32(span.size()))
   update.extend(@bytes[base + span.start..base + span.end])
+
+  spec added = update[old update.size..]
+  prove update[update_header_size..] == (old update)[update_header_size..] + added
+  prove added.load_le32(0) == span.start and added.load_le32(4) == span.size()
+  prove are_whole_ranges(added) and ranges_fit(added, @region(owner).size)
+  prove every offset: Size {
+    byte_in_ranges(added, offset)
+      == if span.start <= offset < span.end { some(@region(owner)[offset]) } else { none }
+  }
+
+  proof ranges_join((old update)[update_header_size..], added, @region(owner).size)
+}
+
+inline fn Mirror.end_update(self, owner: u8, edit update: List<u8>) {
+  proved require @has_begun(update, owner)
+
+  claim @has_header(update, owner) and ranges_fit(update[update_header_size..], @region(owner).size)
+  claim update.size == (old update.size).ceil_div(word_size) * word_size
+  claim every offset: Size {
+    byte_in_ranges(update[update_header_size..], offset)
+      == byte_in_ranges((old update)[update_header_size..], offset)
+  }
+
+  update.grow_to(update.size.round_up(word_size), 0)
+
+  spec zeros = update[old update.size..]
+  prove update[update_header_size..] == (old update)[update_header_size..] + zeros
+  proof ranges_join((old update)[update_header_size..], zeros, @region(owner).size)
 }
 
 // Applies a complete update in one step, unless this copy already has it or a later one.
@@ -113,9 +210,7 @@ pub fn Mirror.apply(edit self, update: [u8]) {
   // All of a newer update is applied, and none of any other.
   claim if is_newer {
     @versions == (old @versions).with_item_at(named, version_of(update))
-      and every offset, byte in (old self).region(named) {
-        @region(named)[offset] == (byte_in_ranges(update[update_header_size..], offset) else byte)
-      }
+      and turns_into(update, (old self).region(named), @region(named))
   } else {
     identical(self, old self)
   }
@@ -157,24 +252,27 @@ pub spec fn version_of(update: [u8]) -> Int {
   Int(update.load_le64(0)) / 256
 }
 
-// The byte that an update's ranges have for an offset in its region, or none if they leave it out.
-pub spec fn byte_in_ranges(ranges: [u8], offset: Int) -> u8? {
-  decreases ranges.size
-
-  if ranges.size < range_header_size { return none }
-  start = Int(ranges.load_le32(0))
-  size = Int(ranges.load_le32(4))
-  if ranges.size < range_header_size + size { return none }
-  if byte_in_ranges(ranges[range_header_size + size..], offset) is some(byte) { return byte }
-  if start <= offset < start + size { ranges[range_header_size + offset - start] } else { none }
+// `after` is `before` with every one of the update's ranges written over it.
+pub spec fn turns_into(update: [u8], before: [u8], after: [u8]) -> Bool {
+  update.size >= update_header_size and before.size == after.size and every offset, byte in before {
+    after[offset] == (byte_in_ranges(update[update_header_size..], offset) else byte)
+  }
 }
 
 // Whether an update names a region, and each of its ranges is complete and inside that region.
 fn Mirror.is_well_formed(self, update: [u8]) -> Bool {
+  claim result
+    == (update.size >= update_header_size
+      and update[0] < @regions.size
+      and ranges_fit(update[update_header_size..], @region(update[0]).size))
+
   if update.size < update_header_size { return false }
   region = @regions.get(update[0]) else return false
   var at = update_header_size
   while update.size - at >= range_header_size {
+    invariant ranges_fit(update[update_header_size..], region.size())
+      == (at <= update.size and ranges_fit(update[at..], region.size()))
+
     size = Int(update.load_le32(at + 4))
     if update.load_le32(at) + size > region.size() { return false }
     at += range_header_size + size
