@@ -1,4 +1,6 @@
-// A law about several calls, which is only here for its proof.
+// Laws about several calls, which are only here for their proofs.
+import ./src/changes { Changes }
+import ./src/mirror { Mirror, marks_differences }
 import ./src/wire { RingSize, Route }
 
 // Follows a frame or a purge that meets these nodes in turn, and counts those that pass it on. They
@@ -19,4 +21,31 @@ pub fn times_passed_on(origin: u8, nodes: [u8], ring_size: RingSize) -> Int {
   }
 
   count
+}
+
+// Sends the owner's changes to a reader that had the region as it was before them.
+pub fn send_changes(sender: Mirror, owner: u8, edit unsent: Changes, edit reader: Mirror) {
+  require owner < sender.regions.size, reader.regions == sender.regions
+  require reader.versions[owner] < sender.versions[owner]
+  proved require marks_differences(unsent, reader.region(owner), sender.region(owner))
+
+  claim reader.region(owner) == sender.region(owner)
+    and reader.versions[owner] == sender.versions[owner]
+
+  var update = List<u8>()
+  sender.encode_changes(owner, edit unsent, edit update)
+  reader.apply(update)
+}
+
+// Sends a dead node's region to a reader that has any older version of it.
+pub fn send_region(sender: Mirror, owner: u8, edit reader: Mirror) {
+  require owner < sender.regions.size, reader.regions == sender.regions
+  require reader.versions[owner] < sender.versions[owner]
+
+  claim reader.region(owner) == sender.region(owner)
+    and reader.versions[owner] == sender.versions[owner]
+
+  var update = List<u8>()
+  sender.encode_region(owner, edit update)
+  reader.apply(update)
 }

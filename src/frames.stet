@@ -5,7 +5,7 @@ import ./wire { FrameSize, Head, RingSize, Route, Word, word_size }
 pub type Outbox {
   sender: u8,
   max_frame_size: FrameSize,
-  update: List<u8> = [],
+  pub readonly update: List<u8> = [],
   bytes_sent: Size = 0,
   last_serial: u32 = 0,
 }

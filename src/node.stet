@@ -2,7 +2,7 @@
 import ./changes { Changes, Span }
 import ./frames { Inbox, Outbox }
 import ./insertion { InsertionBuffer }
-import ./mirror { Mirror, are_laid_out, marks_differences }
+import ./mirror { Mirror, are_laid_out, marks_differences, turns_into }
 import ./wire { FrameSize, Head, RingSize, Route, Word, links_between }
 
 // What a node has put on the ring itself. `words` includes the frames' heads.
@@ -33,7 +33,7 @@ pub type Node {
   is_forwarding: Bool = false,
   pub readonly traffic: Traffic = Traffic {},
 }
-  claim @id < @mirror.regions.size
+  claim @ring_size == @mirror.regions.size and @id < @ring_size and @dead_before < @ring_size
 
   // No write is forgotten before it's published.
   claim marks_differences(@written, @mirror.region(@id), @draft)
@@ -63,6 +63,11 @@ pub spec fn Node.has_only_received(self, earlier: Node) -> Bool {
     and @draft == earlier.draft
 }
 
+// Whether sending the unsent changes would bring this copy of the node's region up to date.
+spec fn Node.can_update(self, held: [u8]) -> Bool {
+  marks_differences(@unsent, held, @mirror.region(@id))
+}
+
 // `offset` is from the start of the node's region.
 pub fn Node.write(edit self, offset: Size, bytes: [u8]) {
   claim @draft == (old @draft)[..offset] + bytes + (old @draft)[offset + bytes.size..]
@@ -72,6 +77,11 @@ pub fn Node.write(edit self, offset: Size, bytes: [u8]) {
 }
 
 pub fn Node.publish(edit self) {
+  // However many updates have to wait, none of their changes is forgotten.
+  claim every held: List<u8> {
+    if (old self).can_update(held) { @can_update(held) }
+  }
+
   @mirror.publish(@id, @draft, @written, edit @unsent)
   @written.clear()
 }
@@ -219,6 +229,30 @@ fn Node.count_dead_before(edit self, purge: Route) {
 // A dead node's last update may have reached only some of the others. The first live node after it
 // got everything that any of them did, so that one sends its copy of the region around.
 fn Node.load_outbox(edit self) {
+  require @outbox.is_empty()
+
+  claim if @outbox.update.first() is some(owner) { @mirror.describes(@outbox.update, owner) }
+
+  // An update of its own has all the unsent changes. Otherwise they're still to be sent.
+  claim every held: List<u8> {
+    if (old self).can_update(held) {
+      if @outbox.update.first() == @id {
+        turns_into(@outbox.update, held, @mirror.region(@id))
+      } else {
+        @can_update(held)
+      }
+    }
+  }
+
+  // A dead node's region goes whole, since the survivors may have any versions of it.
+  claim if @outbox.update.first() is some(owner) and owner != @id {
+    every held: List<u8> {
+      if held.size == @mirror.region(owner).size {
+        turns_into(@outbox.update, held, @mirror.region(owner))
+      }
+    }
+  }
+
   while @regions_inherited < @dead_before {
     @regions_inherited += 1
     owner = u8((@id - @regions_inherited).floor_mod(@ring_size))
