@@ -1,20 +1,31 @@
 // Laws about several calls, which are only here for their proofs.
 import ./src/changes { Changes }
 import ./src/mirror { Mirror, marks_differences }
-import ./src/wire { RingSize, Route }
+import ./src/wire { RingSize, Route, links_between }
 
 // Follows a frame or a purge that meets these nodes in turn, and counts those that pass it on. They
-// can be any nodes in any order, so it doesn't matter which have died, or when.
+// can be any nodes in any order, so it doesn't matter which have died, or when. `Node.run` claims
+// that a node passes on only what this same rule allows.
 pub fn times_passed_on(origin: u8, nodes: [u8], ring_size: RingSize) -> Int {
   require origin < ring_size, nodes.all(node => node < ring_size)
 
   // No frame circles forever.
   claim result < ring_size
 
+  // Nor is one removed early: each node that it meets on its first lap passes it on.
+  spec is_first_lap = every at, node in nodes {
+    links_between(origin, node, ring_size)
+      > if at == 0 { 0 } else { links_between(origin, nodes[at - 1], ring_size) }
+  }
+
+  claim if is_first_lap { result == nodes.size }
+
   var route = Route { origin }, count = 0
-  for node in nodes {
+  for at, node in nodes {
     // Each pass takes the frame at least one link farther from its origin, which can't go on.
     invariant route.origin == origin and count <= route.reached < ring_size
+    invariant count == at
+      and route.reached == if at == 0 { 0 } else { links_between(origin, nodes[at - 1], ring_size) }
 
     route = route.onward(node, ring_size) else break
     count += 1

@@ -3,7 +3,7 @@ import ./wire { FrameSize, Head, RingSize, Route, Word, word_size }
 
 // Holds one update, from when it's loaded until all of it has come back around the ring.
 pub type Outbox {
-  sender: u8,
+  pub readonly sender: u8,
   max_frame_size: FrameSize,
   pub readonly update: List<u8> = [],
   bytes_sent: Size = 0,

@@ -55,6 +55,7 @@ pub fn InsertionBuffer.try_start(edit self, frame_size: FrameSize, passing: Word
 // Keeps the passing word for later, since one of the node's own is going out.
 pub fn InsertionBuffer.hold(edit self, passing: Word) {
   require @is_speaking()
+  proved require @is_speaking()
 
   claim @waiting() == (old self).waiting() + unless_idle(passing)
   claim @words_to_speak == old @words_to_speak - 1
@@ -68,6 +69,7 @@ pub fn InsertionBuffer.hold(edit self, passing: Word) {
 // shorter when there's a gap in the passing traffic, such as the node's own frame leaves.
 pub fn InsertionBuffer.pass(edit self, passing: Word) -> Word {
   require not @is_speaking()
+  proved require not @is_speaking()
 
   spec queue = (old self).waiting() + unless_idle(passing)
 
@@ -108,7 +110,9 @@ fn InsertionBuffer.slot_at(self, position: Size) -> Size {
 }
 
 // The words in the buffer, oldest first.
-spec fn InsertionBuffer.waiting(self) -> [Word] { (@slots[@front..] + @slots[..@front])[..@size] }
+pub spec fn InsertionBuffer.waiting(self) -> [Word] {
+  (@slots[@front..] + @slots[..@front])[..@size]
+}
 
 spec fn unless_idle(word: Word) -> [Word] {
   if word is :idle { [] } else { [word] }

@@ -3,6 +3,9 @@ import ./changes { Changes, Span }
 import ./frames { Inbox, Outbox }
 import ./insertion { InsertionBuffer }
 import ./mirror { Mirror, are_laid_out, marks_differences, turns_into }
+import ./routes {
+  count_on, gain, gain_of_one, gain_of_unrouted, onward_route, route_of, same_routes,
+}
 import ./wire { FrameSize, Head, RingSize, Route, Word, links_between }
 
 // What a node has put on the ring itself. `words` includes the frames' heads.
@@ -33,6 +36,7 @@ pub type Node {
   is_forwarding: Bool = false,
   pub readonly traffic: Traffic = Traffic {},
 }
+  claim @outbox.sender == @id
   claim @ring_size == @mirror.regions.size and @id < @ring_size and @dead_before < @ring_size
 
   // No write is forgotten before it's published.
@@ -66,6 +70,24 @@ pub spec fn Node.has_only_received(self, earlier: Node) -> Bool {
 // Whether sending the unsent changes would bring this copy of the node's region up to date.
 spec fn Node.can_update(self, held: [u8]) -> Bool {
   marks_differences(@unsent, held, @mirror.region(@id))
+}
+
+// How many heads and purges with this route are among `words` or in the buffer, not counting one
+// for each frame that the node has ever started.
+spec fn Node.carried(self, words: [Word], route: Route) -> Int {
+  started = if route == (Route { origin: @id }) { @traffic.frames } else { 0 }
+  count_on(words, route) + count_on(@buffer.waiting(), route) - started
+}
+
+// The heads and purges that the node has sent or still holds are those that it held earlier, those
+// that it has started, and those arrivals that `Route.onward` allows. Only a purge can lose any.
+spec fn Node.has_relayed(self, sent: [Word], earlier: Node, arrived: [Word]) -> Bool {
+  every route: Route {
+    allowed = earlier.carried([], route)
+      + arrived.count(word => onward_route(word, @id, @ring_size) == route)
+    @carried(sent, route) <= allowed
+      and (@carried(sent, route) == allowed or any word in arrived { word is :purge(_) })
+  }
 }
 
 // `offset` is from the start of the node's region.
@@ -102,43 +124,76 @@ pub fn Node.is_idle(self) -> Bool {
 pub fn Node.run(edit self, edit words: [Word]) {
   claim @has_only_received(old self)
 
+  // It passes on only what `Route.onward` allows, and only once. Unless there's a purge, it loses
+  // none of that.
+  claim @has_relayed(words, old self, old words)
+
   var at = 0, transmitted = 0
+  spec var has_purged = false
   while at < words.size {
     invariant @has_only_received(old self)
+    invariant transmitted <= at <= words.size and words[at..] == (old words)[at..]
+    invariant if has_purged {
+      any word in old words { word is :purge(_) }
+    }
+
+    invariant every route: Route {
+      allowed =
+        (old self).carried(old words, route) + gain((old words)[..at], route, @id, @ring_size)
+      @carried(words, route) <= allowed and (has_purged or @carried(words, route) == allowed)
+    }
+
+    spec from = at
 
     match words[at] {
       :idle => {
         @inbox.end_frame()
         at += 1
-        while at < words.size and words[at] is :idle { at += 1 }
+        while at < words.size and words[at] is :idle {
+          invariant from < at <= words.size and every i in from..at { words[i] is :idle }
+
+          at += 1
+        }
+
+        proof gain_of_unrouted(old words, from, at, @id, @ring_size)
       }
       :head(head) => {
         words[at] = @receive_head(head)
+        proof gain_of_one(old words, at, @id, @ring_size)
         at += 1
       }
       :data(_) => {
+        spec before = words
         (count, returned) = @receive_data(edit words[at..])
         at += count
+        prove every i in 0..words.size { route_of(words[i]) == route_of(before[i]) }
+        proof same_routes(words, before)
+        proof gain_of_unrouted(old words, from, at, @id, @ring_size)
         if returned is some(serial) {
-          @transmit(edit words[transmitted..at - 1])
+          @transmit_between(edit words, transmitted, at - 1)
           transmitted = at - 1
           @outbox.confirm(serial)
         }
       }
       :purge(route) => {
-        @transmit(edit words[transmitted..at])
+        @transmit_between(edit words, transmitted, at)
+        spec has_purged = true
         words[at] = @receive_purge(route)
+        proof gain_of_one(old words, at, @id, @ring_size)
         transmitted = if words[at] is :idle { at } else { at + 1 }
         at += 1
       }
     }
   }
 
-  @transmit(edit words[transmitted..])
+  @transmit_between(edit words, transmitted, words.size)
 }
 
 // A frame that has been all the way around is replaced by a gap.
 fn Node.receive_head(edit self, head: Head) -> Word {
+  claim route_of(result) == onward_route(:head(head), @id, @ring_size)
+  claim @is_forwarding == (result is :head(_))
+
   @inbox.begin_frame(head)
   onward = head.route.onward(@id, @ring_size)
   @is_forwarding = onward is not none
@@ -149,6 +204,11 @@ fn Node.receive_head(edit self, head: Head) -> Word {
 // if it ends an update that this node sent.
 fn Node.receive_data(edit self, edit words: [Word]) -> (Size, u32?) {
   claim @has_only_received(old self)
+  claim result.0 <= words.size and words[result.0..] == (old words)[result.0..]
+  claim every at in 0..result.0 {
+    (old words)[at] is :data(_)
+      and words[at] == if @is_forwarding { (old words)[at] } else { :idle }
+  }
 
   var returned: u32? = none
   count = @inbox.receive_data(words, (update, head) => {
@@ -169,6 +229,9 @@ fn Node.receive_data(edit self, edit words: [Word]) -> (Size, u32?) {
 
 // Returns the purge to send on at once, or a gap if it has been all the way around.
 fn Node.receive_purge(edit self, route: Route) -> Word {
+  claim route_of(result) == onward_route(:purge(route), @id, @ring_size)
+  claim @buffer.size == 0 or identical(@buffer, old @buffer)
+
   @inbox.end_frame()
   @is_forwarding = false
   @count_dead_before(route)
@@ -181,16 +244,40 @@ fn Node.receive_purge(edit self, route: Route) -> Word {
   :purge(onward)
 }
 
+inline fn Node.transmit_between(edit self, edit words: [Word], from: Size, to: Size) {
+  claim every route: Route {
+    @carried(words, route) == (old self).carried(old words, route)
+  }
+
+  claim words[to..] == (old words)[to..]
+
+  @transmit(edit words[from..to])
+  prove words == (old words)[..from] + words[from..to] + (old words)[to..]
+  prove old words == (old words)[..from] + (old words)[from..to] + (old words)[to..]
+}
+
 // Replaces each word that's to be passed on with the word that goes out in its tick.
 fn Node.transmit(edit self, edit words: [Word]) {
+  claim every route: Route {
+    @carried(words, route) == (old self).carried(old words, route)
+  }
+
   if words.is_empty() { return }
   if @outbox.is_empty() { @load_outbox() }
 
   var at = 0
   while at < words.size {
+    invariant every route: Route {
+      @carried(words, route) == (old self).carried(old words, route)
+    }
+
     if @buffer.is_speaking() {
       count = min(@buffer.words_to_speak, words.size - at)
       for edit word in words[at..at + count] {
+        invariant every route: Route {
+          @carried(words, route) == (old self).carried(old words, route)
+        }
+
         @buffer.hold(word)
         word = @outbox.next_data()
       }
@@ -199,7 +286,11 @@ fn Node.transmit(edit self, edit words: [Word]) {
       at += count
     } else if @outbox.next_frame_size() is some(size) {
       while at < words.size and not @buffer.try_start(size, words[at]) {
-        words[at] = @buffer.pass(words[at])
+        invariant every route: Route {
+          @carried(words, route) == (old self).carried(old words, route)
+        }
+
+        pass_word(edit @buffer, edit words, at)
         at += 1
       }
 
@@ -210,11 +301,28 @@ fn Node.transmit(edit self, edit words: [Word]) {
       @traffic.words += 1
       at += 1
     } else if @buffer.size > 0 {
-      words[at] = @buffer.pass(words[at])
+      pass_word(edit @buffer, edit words, at)
       at += 1
     } else {
       return  // With nothing to say and nothing waiting, the rest go straight through.
     }
+  }
+}
+
+// Runs the buffer for a tick in which the node doesn't speak.
+inline fn pass_word(edit buffer: InsertionBuffer, edit words: [Word], at: Size) {
+  proved require not buffer.is_speaking()
+
+  claim not buffer.is_speaking()
+  claim every route: Route {
+    count_on(words, route) + count_on(buffer.waiting(), route)
+      == count_on(old words, route) + count_on((old buffer).waiting(), route)
+  }
+
+  words[at] = buffer.pass(words[at])
+  prove every route: Route {
+    count_on([words[at]] + buffer.waiting(), route)
+      == count_on((old buffer).waiting() + [(old words)[at]], route)
   }
 }
 
