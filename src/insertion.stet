@@ -18,6 +18,9 @@ pub type InsertionBuffer {
   // A word may arrive in every tick that the node has yet to speak for, and there's room for them.
   claim @size + @words_to_speak <= @slots.size
 
+  // A gap takes no room.
+  claim every word in @waiting() { word is not :idle }
+
 pub fn InsertionBuffer.new(capacity: Size) -> InsertionBuffer {
   require capacity > 0
 

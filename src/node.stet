@@ -79,6 +79,12 @@ spec fn Node.carried(self, words: [Word], route: Route) -> Int {
   count_on(words, route) + count_on(@buffer.waiting(), route) - started
 }
 
+// How many words other than gaps are among `words` or in the buffer, not counting one for each that
+// the node has ever spoken.
+spec fn Node.passing(self, words: [Word]) -> Int {
+  words.count(word => word is not :idle) + @buffer.size - @traffic.words
+}
+
 // The heads and purges that the node has sent or still holds are those that it held earlier, those
 // that it has started, and those arrivals that `Route.onward` allows. Only a purge can lose any.
 spec fn Node.has_relayed(self, sent: [Word], earlier: Node, arrived: [Word]) -> Bool {
@@ -267,13 +273,15 @@ fn Node.transmit(edit self, edit words: [Word]) {
 
   var at = 0
   while at < words.size {
+    invariant @passing(words) == (old self).passing(old words)
     invariant every route: Route {
       @carried(words, route) == (old self).carried(old words, route)
     }
 
     if @buffer.is_speaking() {
       count = min(@buffer.words_to_speak, words.size - at)
-      for edit word in words[at..at + count] {
+      for done, edit word in words[at..at + count] {
+        invariant @passing(words) == (old self).passing(old words) + done
         invariant every route: Route {
           @carried(words, route) == (old self).carried(old words, route)
         }
@@ -286,6 +294,7 @@ fn Node.transmit(edit self, edit words: [Word]) {
       at += count
     } else if @outbox.next_frame_size() is some(size) {
       while at < words.size and not @buffer.try_start(size, words[at]) {
+        invariant @passing(words) == (old self).passing(old words)
         invariant every route: Route {
           @carried(words, route) == (old self).carried(old words, route)
         }
@@ -314,6 +323,8 @@ inline fn pass_word(edit buffer: InsertionBuffer, edit words: [Word], at: Size) 
   proved require not buffer.is_speaking()
 
   claim not buffer.is_speaking()
+  claim words.count(word => word is not :idle) + buffer.size
+    == (old words).count(word => word is not :idle) + old buffer.size
   claim every route: Route {
     count_on(words, route) + count_on(buffer.waiting(), route)
       == count_on(old words, route) + count_on((old buffer).waiting(), route)
