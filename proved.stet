@@ -1,7 +1,8 @@
 // Laws about several calls, which are only here for their proofs.
 import ./src/changes { Changes }
+import ./src/frames { Inbox, Outbox }
 import ./src/mirror { Mirror, marks_differences }
-import ./src/wire { RingSize, Route, links_between }
+import ./src/wire { RingSize, Route, Word, links_between, word_size }
 
 // Follows a frame or a purge that meets these nodes in turn, and counts those that pass it on. They
 // can be any nodes in any order, so it doesn't matter which have died, or when. `Node.run` claims
@@ -59,4 +60,105 @@ pub fn send_region(sender: Mirror, owner: u8, edit reader: Mirror) {
   var update = List<u8>()
   sender.encode_region(owner, edit update)
   reader.apply(update)
+}
+
+pub data Arrival { updates: List<List<u8>>, has_gaps: Bool }
+
+// Sends an outbox's update from its start, with a gap in place of the words at the positions in
+// `lost`. The inbox may hold anything from earlier frames, such as a try that was cut short.
+pub fn send_in_frames(edit outbox: Outbox, edit inbox: Inbox, lost: [Int]) -> Arrival {
+  require outbox.bytes_sent == 0, outbox.sender < inbox.assemblies.size
+  require 0 < outbox.update.size <= 1 << 33, outbox.update.size % word_size == 0
+
+  // Serials wrap around, so the inbox mustn't have missed billions of frames.
+  proved require (frames_missed(outbox, inbox) else 0) < 1 << 31
+
+  // The update is handed over exactly as it was sent if all of it arrives, and otherwise not at
+  // all.
+  claim if result.has_gaps {
+    result.updates.is_empty()
+  } else {
+    result.updates == [old outbox.update]
+  }
+
+  claim if lost.is_empty() { not result.has_gaps }
+
+  var updates = List<List<u8>>(), has_gaps = false, position = 0, left_in_frame = 0
+  while outbox.next_frame_size() is some(size) {
+    invariant outbox.update == old outbox.update
+      and outbox.sender == old outbox.sender
+      and inbox.assemblies.size == old inbox.assemblies.size
+    invariant outbox.bytes_sent % word_size == 0
+      and 0 <= left_in_frame
+      and outbox.bytes_sent + left_in_frame * word_size <= outbox.update.size
+    invariant if lost.is_empty() { not has_gaps }
+    invariant if outbox.bytes_sent == outbox.update.size and not has_gaps {
+      updates == [outbox.update]
+    } else {
+      updates.is_empty()
+    }
+
+    invariant if has_gaps {
+      has_given_up(outbox, inbox, left_in_frame)
+    } else {
+      is_in_step(outbox, inbox, left_in_frame)
+    }
+
+    var word = Word.idle
+    if left_in_frame == 0 {
+      word = outbox.next_head(size)
+      left_in_frame = size - 1
+    } else {
+      word = outbox.next_data()
+      left_in_frame -= 1
+    }
+
+    if lost.has(position) {
+      word = :idle
+      has_gaps = true
+    }
+
+    match word {
+      :head(head) => inbox.begin_frame(head)
+      :data(_) => _ = inbox.receive_data([word], (update, _) => updates.push(copy update))
+      :idle | :purge(_) => inbox.end_frame()
+    }
+
+    position += 1
+  }
+
+  Arrival { updates, has_gaps }
+}
+
+// How many frames have been started since the one that the inbox could join on, if there is one.
+spec fn frames_missed(outbox: Outbox, inbox: Inbox) -> Int? {
+  assembly = inbox.assemblies.get(outbox.sender) else return none
+  wanted = assembly.next_serial else return none
+  some(Int(outbox.last_serial +% 1 -% wanted))
+}
+
+// The inbox has all that has been sent, and is ready for the next word.
+spec fn is_in_step(outbox: Outbox, inbox: Inbox, left_in_frame: Int) -> Bool {
+  sent = outbox.bytes_sent
+  assembly = inbox.assemblies.get(outbox.sender) else return false
+  if sent == 0 and left_in_frame == 0 { return (frames_missed(outbox, inbox) else 0) < 1 << 31 }
+  if sent > outbox.update.size or assembly.bytes != outbox.update[..sent] { return false }
+  if left_in_frame == 0 {
+    return sent == outbox.update.size or frames_missed(outbox, inbox) == 0
+  }
+
+  inbox.head is some(head)
+    and head.route.origin == outbox.sender
+    and head.serial == outbox.last_serial
+    and head.is_last == (sent + left_in_frame * word_size == outbox.update.size)
+    and inbox.words_to_come == left_in_frame
+    and assembly.next_serial is none
+}
+
+// The inbox isn't keeping this frame, and won't join on any of the rest.
+spec fn has_given_up(outbox: Outbox, inbox: Inbox, left_in_frame: Int) -> Bool {
+  words_begun = outbox.bytes_sent / word_size + left_in_frame
+  inbox.head is none
+    and words_begun > 0
+    and if frames_missed(outbox, inbox) is some(count) { 0 < count < (1 << 31) + words_begun }
 }

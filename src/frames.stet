@@ -6,8 +6,8 @@ pub type Outbox {
   pub readonly sender: u8,
   max_frame_size: FrameSize,
   pub readonly update: List<u8> = [],
-  bytes_sent: Size = 0,
-  last_serial: u32 = 0,
+  pub readonly bytes_sent: Size = 0,
+  pub readonly last_serial: u32 = 0,
 }
 
 pub fn Outbox.new(sender: u8, max_frame_size: FrameSize) -> Outbox {
@@ -63,15 +63,15 @@ pub fn Outbox.confirm(edit self, serial: u32) {
 // Collects each sender's frames out of the readers' sight. An update with any word missing is never
 // handed over.
 pub type Inbox {
-  assemblies: List<Assembly>,
+  pub readonly assemblies: List<Assembly>,
 
   // The frame that's arriving, if it's being kept, and how many of its words are still to come.
-  head: Head? = none,
-  words_to_come: Size = 0,
+  pub readonly head: Head? = none,
+  pub readonly words_to_come: Size = 0,
 }
 
 // `next_serial` is the frame that would continue `bytes`, or none if they can't be continued.
-type Assembly { bytes: List<u8> = [], next_serial: u32? = none }
+pub data Assembly { bytes: List<u8> = [], next_serial: u32? = none }
 
 pub fn Inbox.new(ring_size: RingSize) -> Inbox {
   Inbox { assemblies: List.filled(ring_size, Assembly {}) }

@@ -1,0 +1,25 @@
+// A law says nothing about a call that panics, so these show that its calls can return.
+import ./src/changes { Span }
+import ./src/mirror { lay_out }
+
+expect times_passed_on(1, [2, 0, 1, 2], 3) == 2
+
+test "changes reach one reader, and the whole region reaches another" {
+  regions = lay_out([2, 3])
+  var sender = Mirror.new(regions), first = Mirror.new(regions), second = Mirror.new(regions)
+  var written = Changes.new(3), unsent = Changes.new(3)
+  written.mark(Span { start: 1, end: 2 })
+  sender.publish(1, [0, 7, 0], written, edit unsent)
+  send_changes(sender, 1, edit unsent, edit first)
+  send_region(first, 1, edit second)
+  expect second.bytes == [0, 0, 0, 7, 0]
+}
+
+test "an update that has lost a word arrives when it's sent again" {
+  var outbox = Outbox.new(1, 3), inbox = Inbox.new(2)
+  update = List.filled_by(40, at => u8(at))
+  outbox.load((edit bytes) => bytes.extend(update))
+  expect send_in_frames(edit outbox, edit inbox, [each(0..8)]).updates.is_empty()
+  outbox.restart()
+  expect send_in_frames(edit outbox, edit inbox, []).updates == [update]
+}
