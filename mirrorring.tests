@@ -412,3 +412,48 @@ test "the recovery bound is two laps of the links, and the time to send each dea
   ring.kill(2)
   expect ring.recovery_bound() == 80 + (9 + 35) * 200
 }
+
+test "the delay bound counts every frame of a whole region, and every buffer on the way" {
+  options = Options { link_delay: 3, frame_words: 5, buffer_words: 11 }
+  ring = Ring.new([0, 16, 17, 1 << 20], options)
+
+  // A frame may take a lap of 4 * (3 + 11 + 5) ticks and 10 more, and there may be two updates.
+  (owner, frames) = each((0, 1), (1, 1), (2, 2), (3, 32_769))
+  expect ring.delay_bound(owner) == 2 * frames * 86
+}
+
+test "traffic takes the same time whatever the clock reads" {
+  var early = Ring.new([40; 3]), late = Ring.new([40; 3])
+  late.run((1 << each(6..=62)) - 10)
+  for node in 0..3 {
+    early.fill_region(node, 1)
+    late.fill_region(node, 1)
+  }
+
+  while not early.is_quiet {
+    early.run(1)
+    late.run(1)
+    expect late.nodes == early.nodes and late.is_quiet == early.is_quiet
+  }
+}
+
+test "one node sends the regions of all the dead before it, however many updates they've had" {
+  dead = each(1, 7, 20)
+  versions = each(1, 256)
+  var ring = Ring.new(List.filled(dead, 2) + [0, 0, 0], Options { link_delay: 8 })
+  for node in 0..dead {
+    for version in 1..=versions {
+      ring.write(node, node * 2, u16(version).le_bytes())
+      ring.publish(node)
+    }
+  }
+
+  // The node after the heir dies with one of these updates inside it, so the last node misses that.
+  while ring.version(dead, 0) == 0 { ring.run(1) }
+  for node in 0..dead { ring.kill(node) }
+  ring.kill(dead + 1)
+  ring.run(7)
+  expect ring.version(dead + 2, 0) == 0
+  ring.settle()
+  expect ring.version(dead + 2, 0) == versions and ring.memory(dead + 2) == ring.memory(dead)
+}
