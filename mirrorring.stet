@@ -83,6 +83,13 @@ pub type Ring {
     if node is some(live) { live.id == id and live.mirror.regions == @regions }
   }
 
+  // The ring skips time while it's quiet, so it's never called quiet with work left to do.
+  claim if @is_quiet {
+    @links.all(word => word is :idle) and every node in @nodes {
+      if node is some(live) { live.has_nothing_left() }
+    }
+  }
+
 // No node has died or come back, and all that any has done is to get newer versions of the others'
 // regions.
 spec fn Ring.has_only_delivered(self, earlier: Ring) -> Bool {
@@ -293,7 +300,7 @@ fn Ring.run_while_busy(edit self, ticks: Int) {
 
     slowest = horizon + @options.link_delay
     for id in 0..@nodes.size {
-      invariant @has_only_delivered(old self)
+      invariant @has_only_delivered(old self) and not @is_quiet
 
       horizon += @options.link_delay
       from = max(horizon - @links.size, 0)
@@ -308,6 +315,8 @@ fn Ring.run_while_busy(edit self, ticks: Int) {
 }
 
 fn Ring.run_node(edit self, id: Size, first_tick: Int, ticks: Size) {
+  proved require not @is_quiet
+
   claim @has_only_delivered(old self)
 
   first = @slot(id, first_tick)

@@ -67,6 +67,14 @@ pub spec fn Node.has_only_received(self, earlier: Node) -> Bool {
     and @draft == earlier.draft
 }
 
+// The node has sent all that it published and had it back, and holds nothing of another's.
+pub spec fn Node.has_nothing_left(self) -> Bool {
+  @outbox.update.is_empty()
+    and @buffer.waiting().is_empty()
+    and @regions_inherited >= @dead_before
+    and every at: Size { not @unsent.is_marked(at) }
+}
+
 // Whether sending the unsent changes would bring this copy of the node's region up to date.
 spec fn Node.can_update(self, held: [u8]) -> Bool {
   marks_differences(@unsent, held, @mirror.region(@id))
@@ -110,12 +118,17 @@ pub fn Node.publish(edit self) {
     if (old self).can_update(held) { @can_update(held) }
   }
 
+  // The next publish only has to look at what's written after this one.
+  claim @written.is_empty()
+
   @mirror.publish(@id, @draft, @written, edit @unsent)
   @written.clear()
 }
 
 // Whether the node would stay silent for as long as nothing reached it.
 pub fn Node.is_idle(self) -> Bool {
+  claim if result { @has_nothing_left() }
+
   @outbox.is_empty()
     and @unsent.is_empty()
     and @buffer.size == 0
@@ -361,6 +374,17 @@ fn Node.load_outbox(edit self) {
         @can_update(held)
       }
     }
+  }
+
+  // No dead region is skipped unless it was never published, and they all go before its own update.
+  claim old @regions_inherited <= @regions_inherited
+  claim every back in old @regions_inherited + 1..=@regions_inherited {
+    owner = (@id - back).floor_mod(@ring_size)
+    @mirror.versions[owner] <= 0 or @outbox.update.first() == u8(owner)
+  }
+
+  claim if @regions_inherited < @dead_before {
+    @outbox.update.first() is some(owner) and owner != @id
   }
 
   // A dead node's region goes whole, since the survivors may have any versions of it.
