@@ -296,12 +296,8 @@ fn Ring.run_while_busy(edit self, ticks: Int) {
 
   var horizon = 0, slowest = 0
   while slowest < ticks and not @is_quiet {
-    invariant @has_only_delivered(old self)
-
     slowest = horizon + @options.link_delay
     for id in 0..@nodes.size {
-      invariant @has_only_delivered(old self) and not @is_quiet
-
       horizon += @options.link_delay
       from = max(horizon - @links.size, 0)
       to = min(horizon, ticks)

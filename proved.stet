@@ -22,11 +22,9 @@ pub fn times_passed_on(origin: u8, nodes: [u8], ring_size: RingSize) -> Int {
   claim if is_first_lap { result == nodes.size }
 
   var route = Route { origin }, count = 0
-  for at, node in nodes {
+  for node in nodes {
     // Each pass takes the frame at least one link farther from its origin, which can't go on.
     invariant route.origin == origin and count <= route.reached < ring_size
-    invariant count == at
-      and route.reached == if at == 0 { 0 } else { links_between(origin, nodes[at - 1], ring_size) }
 
     route = route.onward(node, ring_size) else break
     count += 1
@@ -85,13 +83,9 @@ pub fn send_in_frames(edit outbox: Outbox, edit inbox: Inbox, lost: [Int]) -> Ar
 
   var updates = List<List<u8>>(), has_gaps = false, position = 0, left_in_frame = 0
   while outbox.next_frame_size() is some(size) {
-    invariant outbox.update == old outbox.update
-      and outbox.sender == old outbox.sender
-      and inbox.assemblies.size == old inbox.assemblies.size
     invariant outbox.bytes_sent % word_size == 0
       and 0 <= left_in_frame
       and outbox.bytes_sent + left_in_frame * word_size <= outbox.update.size
-    invariant if lost.is_empty() { not has_gaps }
     invariant if outbox.bytes_sent == outbox.update.size and not has_gaps {
       updates == [outbox.update]
     } else {

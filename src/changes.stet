@@ -53,13 +53,9 @@ pub fn Changes.mark(edit self, span: Span) {
   var at = span.start
   while at < span.end {
     invariant span.start <= at and (at <= span.end or at == span.start)
-    invariant every byte: Size {
-      @is_marked(byte) == ((old self).is_marked(byte) or span.start <= byte < at)
-    }
 
     first = at % block_size
     count = min(span.end - at, block_size - first)
-    proof run_of_ones(first, count)
     @mark_block(at / block_size, (u64.max_value() >> (block_size - count)) << first)
     at += count
   }
@@ -114,11 +110,10 @@ pub fn Changes.drain(edit self, max_gap: Size) -> List<Span> {
       index > 0 and spans[spans.size - 1].end <= (@blocks[index - 1] + 1) * block_size
     }
 
-    prove if index > 0 { @blocks[index - 1] < block }
+    // The bits below `done` have been cleared from `mask`, and are covered by the spans.
     var mask = @masks[block]
     spec var done = 0
     while mask != 0 {
-      invariant 0 <= done <= block_size
       invariant every bit in 0..64 {
         has_bit(mask, bit) == (bit >= done and has_bit(@masks[block], bit))
       }
@@ -131,19 +126,10 @@ pub fn Changes.drain(edit self, max_gap: Size) -> List<Span> {
         }
       }
 
-      invariant every span in spans {
-        span.start < span.end and @is_marked(span.start) and @is_marked(span.end - 1)
-      }
-
-      invariant every i in 1..spans.size { spans[i - 1].end + max_gap < spans[i].start }
       invariant if spans.size > 0 { spans[spans.size - 1].end <= block * block_size + done }
 
       (first, count) = take_lowest_run(edit mask)
       start = block * block_size + first
-      prove has_bit(@masks[block], first)
-        and has_bit(@masks[block], first + count - 1)
-        and first >= done
-      prove @is_marked(start) and @is_marked(start + count - 1)
       add_span(edit spans, Span { start, end: start + count }, max_gap)
       spec done = first + count
     }
@@ -192,12 +178,4 @@ inline fn take_lowest_run(edit mask: u64) -> (Int, Int) {
   // Adding the lowest set bit carries through its run of ones, and so clears that run.
   mask &= mask +% (u64(1) << first)
   (first, count)
-}
-
-proof fn run_of_ones(first: Int, count: Int) {
-  require 0 <= first, 1 <= count, first + count <= 64
-
-  claim every bit in 0..64 {
-    has_bit((u64.max_value() >> (64 - count)) <<% first, bit) == (first <= bit < first + count)
-  } by bits
 }

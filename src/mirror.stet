@@ -91,16 +91,15 @@ pub fn Mirror.encode_changes(self, owner: u8, edit changes: Changes, edit update
   @begin_update(owner, edit update)
   spans = changes.drain(range_header_size)
   for index, span in spans {
-    invariant @has_begun(update, owner)
     invariant every offset: Size {
       if covers(spans[..index], offset) {
         byte_in_ranges(update[update_header_size..], offset) is not none
       }
     }
 
+    // The gap before each span pays for its header.
     invariant update.size
       <= update_header_size + if index == 0 { 0 } else { range_header_size + spans[index - 1].end }
-    invariant index == 0 or spans[index - 1].end <= @regions[owner].size()
 
     @add_range(owner, span, edit update)
   }
@@ -172,14 +171,6 @@ fn Mirror.add_range(self, owner: u8, span: Span, edit update: List<u8>) {
   update.extend(@bytes[base + span.start..base + span.end])
 
   spec added = update[old update.size..]
-  prove update[update_header_size..] == (old update)[update_header_size..] + added
-  prove added.load_le32(0) == span.start and added.load_le32(4) == span.size()
-  prove are_whole_ranges(added) and ranges_fit(added, @region(owner).size)
-  prove every offset: Size {
-    byte_in_ranges(added, offset)
-      == if span.start <= offset < span.end { some(@region(owner)[offset]) } else { none }
-  }
-
   proof ranges_join((old update)[update_header_size..], added, @region(owner).size)
 }
 
@@ -196,7 +187,6 @@ inline fn Mirror.end_update(self, owner: u8, edit update: List<u8>) {
   update.grow_to(update.size.round_up(word_size), 0)
 
   spec zeros = update[old update.size..]
-  prove update[update_header_size..] == (old update)[update_header_size..] + zeros
   proof ranges_join((old update)[update_header_size..], zeros, @region(owner).size)
 }
 
@@ -231,6 +221,8 @@ pub fn Mirror.apply(edit self, update: [u8]) {
   var at = update_header_size
   while update.size - at >= range_header_size {
     invariant at <= update.size
+
+    // Applying the ranges that are left would finish the whole update.
     invariant every offset, byte in (old self).region(owner) {
       (byte_in_ranges(update[at..], offset) else region[offset])
         == (byte_in_ranges(update[update_header_size..], offset) else byte)

@@ -271,8 +271,6 @@ inline fn Node.transmit_between(edit self, edit words: [Word], from: Size, to: S
   claim words[to..] == (old words)[to..]
 
   @transmit(edit words[from..to])
-  prove words == (old words)[..from] + words[from..to] + (old words)[to..]
-  prove old words == (old words)[..from] + (old words)[from..to] + (old words)[to..]
 }
 
 // Replaces each word that's to be passed on with the word that goes out in its tick.

@@ -49,9 +49,6 @@ pub proof fn ranges_join(first: [u8], second: [u8], region_size: Int) {
 
   if first.size > 0 {
     end = range_header_size + first.load_le32(4)
-    prove (first + second).load_le32(0) == first.load_le32(0)
-      and (first + second).load_le32(4) == first.load_le32(4)
-    prove (first + second)[end..] == first[end..] + second
     ranges_join(first[end..], second, region_size)
   }
 }

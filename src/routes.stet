@@ -45,10 +45,7 @@ pub proof fn gain_of_unrouted(words: [Word], from: Int, to: Int, node: u8, ring_
     gain(words[..to], route, node, ring_size) == gain(words[..from], route, node, ring_size)
   }
 
-  if from < to {
-    gain_of_unrouted(words, from, to - 1, node, ring_size)
-    gain_of_one(words, to - 1, node, ring_size)
-  }
+  if from < to { gain_of_unrouted(words, from, to - 1, node, ring_size) }
 }
 
 pub proof fn same_routes(a: [Word], b: [Word]) {
