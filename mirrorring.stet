@@ -212,10 +212,22 @@ pub fn Ring.publish(edit self, node: Int) -> ignorable Int fails Refusal {
 }
 
 // The whole array, as this node sees it now.
-pub fn Ring.memory(self, node: Int) -> [u8] fails Refusal { @live_node(node).mirror.bytes }
+pub fn Ring.memory(self, node: Int) -> [u8] fails Refusal {
+  claim succeeds == @is_alive(node)
+  claim if succeeds {
+    @nodes[node] is some(reader) and result == reader.mirror.bytes
+  }
+
+  @live_node(node).mirror.bytes
+}
 
 // Which version of the owner's region is in the reader's memory.
 pub fn Ring.version(self, reader: Int, owner: Int) -> Int fails Refusal {
+  claim succeeds == (@is_alive(reader) and 0 <= owner < @nodes.size)
+  claim if succeeds {
+    @nodes[reader] is some(node) and result == node.mirror.versions[owner]
+  }
+
   @live_node(reader).mirror.versions.get(owner) else fail :no_such_node(owner)
 }
 

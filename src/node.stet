@@ -156,6 +156,7 @@ pub fn Node.run(edit self, edit words: [Word]) {
       any word in old words { word is :purge(_) }
     }
 
+    // The rule has been applied to the words before `at`, and transmitting only moves them.
     invariant every route: Route {
       allowed =
         (old self).carried(old words, route) + gain((old words)[..at], route, @id, @ring_size)
@@ -263,6 +264,7 @@ fn Node.receive_purge(edit self, route: Route) -> Word {
   :purge(onward)
 }
 
+// This only keeps the counting for a part of `words` out of the proof of `run`.
 inline fn Node.transmit_between(edit self, edit words: [Word], from: Size, to: Size) {
   claim every route: Route {
     @carried(words, route) == (old self).carried(old words, route)
@@ -278,6 +280,9 @@ fn Node.transmit(edit self, edit words: [Word]) {
   claim every route: Route {
     @carried(words, route) == (old self).carried(old words, route)
   }
+
+  // No passing word is dropped, whatever the node has to say.
+  claim @passing(words) == (old self).passing(old words)
 
   if words.is_empty() { return }
   if @outbox.is_empty() { @load_outbox() }
