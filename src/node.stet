@@ -106,6 +106,9 @@ spec fn Node.has_relayed(self, sent: [Word], earlier: Node, arrived: [Word]) -> 
 
 // `offset` is from the start of the node's region.
 pub fn Node.write(edit self, offset: Size, bytes: [u8]) {
+  require offset + bytes.size <= @draft.size
+  proved require offset + bytes.size <= @draft.size
+
   claim @draft == (old @draft)[..offset] + bytes + (old @draft)[offset + bytes.size..]
 
   @draft[offset..offset + bytes.size].copy_from(bytes)
