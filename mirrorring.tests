@@ -344,10 +344,10 @@ test "a dead node's large region is sent again in full" {
   ring.publish(0)
   while ring.version(1, 0) == 0 { ring.run(1) }
 
-  // The last frame is lost in node 2, so node 3 can only get the region from node 1.
+  // A frame is cut short in node 2, so node 3 can only get the region from node 1.
   ring.kill(2)
   ring.kill(0)
-  ring.run(9)
+  ring.run(100)
   expect ring.version(3, 0) == 0
   ring.settle()
   expect ring.memory(3) == bytes
@@ -448,11 +448,13 @@ test "one node sends the regions of all the dead before it, however many updates
     }
   }
 
-  // The node after the heir dies with one of these updates inside it, so the last node misses that.
+  // The node after the heir dies with node 0's frame partway through it, so the last node misses
+  // it.
   while ring.version(dead, 0) == 0 { ring.run(1) }
+  ring.run(6)
   for node in 0..dead { ring.kill(node) }
   ring.kill(dead + 1)
-  ring.run(7)
+  ring.run(16)
   expect ring.version(dead + 2, 0) == 0
   ring.settle()
   expect ring.version(dead + 2, 0) == versions and ring.memory(dead + 2) == ring.memory(dead)
