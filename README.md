@@ -62,25 +62,63 @@ A link carries one word of 8 bytes in each tick. `Options` sets the rest:
   sends its own copy of the dead one's region, so that the survivors agree on it.
 
 ## What's proved
+The proofs are about calls that return. None says that an update arrives, or when.
+
+**Only an owner changes its region.** These hold for the ring's own calls.
+- Regions have the sizes that were asked for, and don't overlap.
+- A write is accepted exactly when its node is alive and it's inside that node's region. It goes to
+  that node's draft, and changes nothing that any node can read.
+- A publish puts the whole draft in the node's own copy of its own region, and changes nothing else
+  that any node can read. The version goes up by one exactly when a byte changed.
+- Killing a node changes no other node.
+- As the ring runs, no version goes down, and no copy of a region changes without its version going
+  up. A node's own region doesn't change at all, though that rests on a check at run time.
+
+**Readers see all of an update or none of it.** Each stage is proved by itself.
+- Every byte that a publish changes is marked to be sent, and later publishes keep those marks.
+- The update that a node loads has every marked byte. Applied to an older copy that differs only in
+  those bytes, it gives exactly the owner's region and version. An update of a dead node's region
+  does that for any older copy. Neither is longer than an update of the whole region.
+- If gaps replace any of an update's words, an inbox hands over nothing, and otherwise it hands over
+  exactly what was sent. That's for one sender's words, taken one at a time, and an inbox that hasn't
+  already missed 2^31 of its frames.
+- A mirror applies all of an update that's newer than what it has, and none of any other.
+
+**Passing traffic has room.**
 - An insertion buffer lets a frame start only if there's room for all that might arrive meanwhile.
   It never overflows, and words leave it in order, with none lost except to a purge.
-- By the rule for removing frames, a sender never passes on its own, and any frame is passed on fewer
-  times than there are nodes, whichever of them die.
-- A write is accepted exactly when its node is alive and it's inside that node's region. It changes
-  nothing that any node can read.
-- Applying an update never lowers a version, or changes a region other than the one that it names.
+- As a node transmits, as many passing words go out or wait in its buffer as came in or were waiting.
+
+**No frame circles forever.**
+- A node passes on only the heads and purges that the removal rule allows, each at most once. It
+  loses none of those unless a purge arrives.
+- By that rule, a sender never passes on its own frame, and any frame is passed on fewer times than
+  there are nodes, whichever of them die. No other node removes it on its first lap.
+- When `is_quiet` is true, no word is on a link or in a buffer, and no live node has a published
+  change to send or an update in its outbox.
 
 ## What's only tested
-That nodes use their buffers and the removal rule correctly is only tested. So is the rest: that
-readers see whole updates in order, that both bounds hold, that the survivors agree, and that changes
-are found and merged. tests/model.tests checks every reader after every tick against a plain record of
-what was published, on random rings with random deaths. The merging, the buffer and the clock are
-each compared with a plain version too.
+- **That the stages of an update fit together.** That covers a node's use of its inbox and outbox,
+  frames of several senders that alternate, purges and sending again. Above all, it isn't proved that
+  every reader has one update before its owner loads the next.
+- **That the ring moves,** so that each word reaches each live node in turn, a frame's data stays with
+  its head, and the ring goes quiet.
+- **Both bounds,** and that the survivors agree.
+- **That nearby changes are merged across no more than 8 bytes.**
 
-Most indexes and sums are checked at run time, as is each update's form before it's applied.
+tests/model.tests checks every reader after every tick against a plain record of what was published,
+on random rings with random deaths. The merging, the buffer and the clock are each compared with a
+plain version too. The bounds are held to saturated rings, with large and with several dead regions.
+Other tests cover 66,000 updates in a row, versions up to 2^55, an update of over 65,536 frames, and a
+few bytes at offsets up to the end of the largest region. None sends all of that region.
+
+## What's checked at run time
+A node panics if another sends it an update of its own region, or if an update is malformed. No test
+has seen either, and the updates that a node loads are proved to be well formed. The indexes and sums
+that aren't proved safe are checked too.
 
 ## Speed
 bench/main.stet times the simulation. Moving a word past a node takes roughly 10 ns, so a step in
 which 8 nodes each change 384 bytes takes about 40 µs. Time in which the ring is quiet costs nothing.
 Every node holds the whole array, a draft of its own region, and room for the largest update that it
-has had from each sender.
+has had from each sender. While it encodes an update, it also holds 16 bytes for each range.
