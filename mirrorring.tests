@@ -401,6 +401,19 @@ test "the recovery bound covers every dead region that one node has to send" {
   expect ring.recovery_bound() < 3 * ticks
 }
 
+test "the survivors agree within the recovery bound, though the heir has a large update to send" {
+  var ring = Ring.new([1, 65_536, 0, 0], Options { link_delay: 10 })
+  ring.fill_region(0, 7)
+
+  // The frame has passed node 1, and node 2 dies as its head arrives.
+  ring.run(20)
+  ring.kill(2)
+  ring.kill(0)
+  ring.fill_region(1, 1)
+  ring.run(ring.recovery_bound())
+  expect ring.memory(1)[0] == 7 and ring.memory(3)[0] == 7
+}
+
 test "the recovery bound is two laps of the links, and the time to send each dead region once" {
   var ring = Ring.new([1024, 0, 4096, 8], Options { link_delay: 10 })
   expect ring.recovery_bound() == 80
