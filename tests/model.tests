@@ -69,6 +69,10 @@ fn Trial.tick(edit self) {
       if @live.has(owner) and region.updates.get(version + 1) is some(missing) {
         expect @ring.now < max(missing.published_at, @recovered_at) + @ring.delay_bound(owner)
       }
+
+      if not @live.has(owner) and @ring.now >= @recovered_at {
+        expect version == @ring.version(@live[0], owner)
+      }
     }
   }
 }
@@ -172,6 +176,32 @@ test "a small region is on time after large ones die, on a ring that stays satur
     }
 
     for _ in 0..1 + rng.below(40) { trial.tick() }
+  }
+
+  trial.finish()
+}
+
+test "the survivors agree in time on an update that only some got, whatever the sizes" (seed: u32) {
+  var rng = random.new(seed)
+  count = 4 + rng.below(4)
+  sizes = List.filled_by(count, _ => 1 + rng.below(if rng.chance(0.4) { 1500 } else { 8 }))
+  frame_words = 2 + rng.below(8)
+  options = Options { link_delay: 1 + rng.below(6), frame_words, buffer_words: frame_words }
+  var trial = Trial.new(sizes, options)
+  for node in 0..count {
+    trial.write(node, 0, List.filled(sizes[node], u8(1)))
+    trial.publish(node)
+  }
+
+  // The owner dies just as the next node gets its update, and the node after that dies with it.
+  owner = rng.below(count)
+  while trial.ring.version((owner + 1) % count, owner) == 0 { trial.tick() }
+  for _ in 1..options.link_delay { trial.tick() }
+  trial.kill(owner)
+  trial.kill((owner + 2) % count)
+  for node in copy trial.live {
+    trial.write(node, 0, rng.bytes(sizes[node]))
+    trial.publish(node)
   }
 
   trial.finish()
