@@ -36,7 +36,7 @@ demo/main.stet is a small driving simulator: `stet build demo/main.stet -o tmp/d
 | `run(ticks)`, `settle()` | Lets time pass, for so many ticks or until the ring is quiet. |
 | `kill(node)` | Stops a node for good, and bypasses it. |
 | `delay_bound(owner)` | The most ticks from a `publish` until every live node has it, under any load. |
-| `recovery_bound()` | For this long after a death, an update's delay is counted from the end of that time. |
+| `recovery_bound()` | The most ticks from the latest death until the survivors agree on the dead nodes' regions. Until then, an update's delay is counted from the end of that time. |
 | `now`, `is_quiet`, `node_count()`, `region(node)`, `is_alive(node)`, `traffic(node)` | Describe the ring. |
 
 A call fails with a `Refusal`, and changes nothing, if its node is dead or doesn't exist, or if it
@@ -58,8 +58,8 @@ A link carries one word of 8 bytes in each tick. `Options` sets the rest:
   each tick of that frame, and the traffic that waited for its last frame has gone. It removes its
   frames when they return, and the gaps that they leave drain its buffer.
 - **Deaths.** A dead node's bypass switch sends a purge once around the ring. Each node empties its
-  buffer and sends its unfinished update again. The next live node removes the dead one's frames, and
-  sends its own copy of the dead one's region, so that the survivors agree on it.
+  buffer and sends its unfinished update again. The next live node, the heir, removes the dead one's
+  frames, and sends its own copy of the dead one's region, so that the survivors agree on it.
 
 ## What's proved
 The proofs are about calls that return. None says that an update arrives, or when.

@@ -258,15 +258,30 @@ pub fn Ring.delay_bound(self, owner: Int) -> Int fails Refusal {
   2 * @transfer_bound(@region(owner))
 }
 
-// The most ticks that the ring needs to recover from the latest death. That's time for the purge to
-// go around, and for the regions of the nodes that are now dead to be sent again.
+// The most ticks from the latest death until the survivors agree on every dead node's region.
+// That's time for the purge to go around, for each heir to finish the update that it has begun, and
+// for the dead regions to be sent again.
 pub fn Ring.recovery_bound(self) -> Int {
-  var ticks = 2 * @links.size
+  var finishing = 0, resending = 0
   for node, region in @regions {
-    if not @is_alive(node) { ticks += @transfer_bound(region) }
+    if @is_alive(node) { continue }
+    resending += @transfer_bound(region)
+    if region.size() > 0 and @heir(node) is some(heir) {
+      finishing = max(finishing, @transfer_bound(@regions[heir]))
+    }
   }
 
-  ticks
+  2 * @links.size + finishing + resending
+}
+
+// The first live node after a dead one, which sends that one's region again.
+fn Ring.heir(self, dead: Size) -> Size? {
+  for ahead in 1..@nodes.size {
+    node = (dead + ahead) % @nodes.size
+    if @is_alive(node) { return node }
+  }
+
+  none
 }
 
 // The most ticks that it takes to send a region and get it back.

@@ -414,16 +414,25 @@ test "the survivors agree within the recovery bound, though the heir has a large
   expect ring.memory(1)[0] == 7 and ring.memory(3)[0] == 7
 }
 
-test "the recovery bound is two laps of the links, and the time to send each dead region once" {
-  var ring = Ring.new([1024, 0, 4096, 8], Options { link_delay: 10 })
+test "the recovery bound is two laps of the links, the largest heir's region and each dead one" {
+  var ring = Ring.new([1024, 0, 4096, 200], Options { link_delay: 10 })
   expect ring.recovery_bound() == 80
 
-  // A frame may take a lap of 4 * (10 + 16 + 16) ticks and 32 more. These regions take 9 and 35.
+  // A frame may take a lap of 4 * (10 + 16 + 16) ticks and 32 more.
+  // The regions take 9, 1, 35 and 2 frames.
   ring.kill(0)
-  expect ring.recovery_bound() == 80 + 9 * 200
+  expect ring.recovery_bound() == 80 + (1 + 9) * 200
   ring.settle()
   ring.kill(2)
-  expect ring.recovery_bound() == 80 + (9 + 35) * 200
+  expect ring.recovery_bound() == 80 + (2 + 9 + 35) * 200
+}
+
+test "a node that only reads leaves its heir nothing to send, unless it was an heir itself" {
+  var ring = Ring.new([0, 4096, 0, 1024], Options { link_delay: 10 })
+  ring.kill(0)
+  expect ring.recovery_bound() == 80 + 1 * 200
+  ring.kill(3)
+  expect ring.recovery_bound() == 80 + (35 + 1 + 9) * 200
 }
 
 test "the delay bound counts every frame of a whole region, and every buffer on the way" {

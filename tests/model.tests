@@ -9,12 +9,16 @@ data Region { start: Int, draft: List<u8>, updates: List<Update> }
 
 type Trial {
   ring: Ring,
+  lap_of_links: Int,
   regions: List<Region>,
   live: List<Int>,
 
   // The last version that each reader was seen to have of each region.
   seen: List<List<Int>>,
+
+  // When the live nodes' deadlines count from, and when the survivors have to agree on the dead.
   recovered_at: Int = 0,
+  agreed_at: Int = 0,
 }
 
 fn Trial.new(sizes: [Int], options: Options) -> Trial {
@@ -29,6 +33,7 @@ fn Trial.new(sizes: [Int], options: Options) -> Trial {
 
   Trial {
     ring: Ring.new(sizes, options),
+    lap_of_links: sizes.size * options.link_delay,
     regions,
     live: List.filled_by(sizes.size, node => node),
     seen: List.filled(sizes.size, List.filled(sizes.size, 0)),
@@ -53,7 +58,16 @@ fn Trial.publish(edit self, node: Int) {
 fn Trial.kill(edit self, node: Int) {
   @ring.kill(node)
   @live.retain(other => other != node)
-  @recovered_at = @ring.now + @ring.recovery_bound()
+  @agreed_at = @ring.now + @ring.recovery_bound()
+
+  // Live nodes are held to an earlier start than the ring promises, since the time that it allows
+  // for an heir's own update would hide a starved node.
+  @recovered_at = @ring.now + 2 * @lap_of_links
+  for owner in 0..@regions.size {
+    if not @live.has(owner) { @recovered_at += @ring.delay_bound(owner) / 2 }
+  }
+
+  expect @recovered_at <= @agreed_at
 }
 
 fn Trial.tick(edit self) {
@@ -70,7 +84,7 @@ fn Trial.tick(edit self) {
         expect @ring.now < max(missing.published_at, @recovered_at) + @ring.delay_bound(owner)
       }
 
-      if not @live.has(owner) and @ring.now >= @recovered_at {
+      if not @live.has(owner) and @ring.now >= @agreed_at {
         expect version == @ring.version(@live[0], owner)
       }
     }
