@@ -1,4 +1,6 @@
 import random
+import sim
+import tasks
 
 test "a published write reaches every node" {
   var ring = Ring.new([4, 0, 3])
@@ -117,6 +119,28 @@ test "a quiet ring skips any amount of time, and then still works" {
   ring.publish(1)
   ring.run(100)
   expect ring.now == (1 << 62) + 100 and ring.is_quiet and ring.memory(0) == [0, 5, 0]
+}
+
+// Publishes a byte when the clock has this many ticks left, and then settles.
+fn settle_with_ticks_left(ticks: Int) -> Ring {
+  var ring = Ring.new([1, 0])
+  ring.run(Int.max_value() - ticks)
+  ring.fill_region(0, 5)
+  ring.settle()
+  ring
+}
+
+test "settling panics if the clock runs out first, and doesn't pass for a delivery" {
+  sim.allow_panics(1)
+
+  // The frame's four words take 12 ticks to go around.
+  ticks = each(0, 1, 11)
+  expect tasks.isolated(() => settle_with_ticks_left(ticks).is_quiet) fails tasks.StopReport {
+    reason: :panic,
+    ..,
+  }
+
+  expect settle_with_ticks_left(12).memory(1) == [5]
 }
 
 // Four nodes with 40 bytes each, whose updates take three frames. Each has just filled its region
