@@ -311,7 +311,7 @@ pub fn Ring.run(edit self, ticks: Int) {
 // Runs until the ring is quiet. The clock may go past that moment, by less than two laps of the
 // links.
 pub fn Ring.settle(edit self) {
-  claim @has_only_delivered(old self)
+  claim @is_quiet and @has_only_delivered(old self)
 
   @run_while_busy(Int.max_value() - @now)
 }
