@@ -35,5 +35,6 @@
 - A bypassed node's links keep their delay. When the last node dies, the links are emptied.
 - `settle` may move the clock past the moment that the ring went quiet, by less than two laps of the
   links. `run` is exact.
-- Running for a negative number of ticks, or past the largest Int, is the caller's bug and panics.
+- Running for a negative number of ticks, or running or settling past the largest Int, is the
+  caller's bug and panics.
 - `link_delay` and `buffer_words` are each under 2^32.

@@ -314,6 +314,9 @@ pub fn Ring.settle(edit self) {
   claim @is_quiet and @has_only_delivered(old self)
 
   @run_while_busy(Int.max_value() - @now)
+  if not @is_quiet {
+    panic("the clock reached the largest Int before the ring went quiet")
+  }
 }
 
 // A node can run up to a link's delay ahead of the one before it, as its input is already on that
