@@ -340,6 +340,14 @@ test "running a lap at a time is the same as moving one word at a time" (seed: u
   }
 }
 
+// This would pass the test's time limit if each tick looked along the links.
+test "single ticks stay cheap while a purge crosses long links" {
+  var ring = Ring.new([8, 0, 0], Options { link_delay: 100_000 })
+  ring.kill(2)
+  while not ring.is_quiet { ring.run(1) }
+  expect ring.now == 400_001
+}
+
 test "a byte far into a region arrives at its own address" {
   var ring = Ring.new([70_000, 0, 70_000]), expected = List.filled(140_000, u8(0))
   address = each(255, 256, 65_535, 65_536, 66_000, 69_999, 70_000, 136_000, 139_999)
