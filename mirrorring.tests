@@ -348,6 +348,16 @@ test "single ticks stay cheap while a purge crosses long links" {
   expect ring.now == 400_001
 }
 
+test "a tick's work doesn't grow with the links, buffers or regions, whoever sends or dies" {
+  options = Options { link_delay: 100_000, buffer_words: 100_000 }
+  var ring = Ring.new([1_000_000, 0, 0], options)
+  if each(false, true) { ring.fill_region(0, 1) }
+  for _ in 0..150_000 { ring.run(1) }
+  for victim in each(List<Int>(), [0], [2], [2, 0], [0, 2]) { ring.kill(victim) }
+  while not ring.is_quiet { ring.run(1) }
+  expect ring.version(1, 0) == Int(ring.memory(1)[0])
+}
+
 test "a byte far into a region arrives at its own address" {
   var ring = Ring.new([70_000, 0, 70_000]), expected = List.filled(140_000, u8(0))
   address = each(255, 256, 65_535, 65_536, 66_000, 69_999, 70_000, 136_000, 139_999)
