@@ -70,6 +70,9 @@ pub type Ring {
   // The words on all the links. A word stays in its slot, and the nodes move past it: see `slot`.
   links: List<Word>,
 
+  // Where `are_links_empty` last found a word.
+  busy_slot: Size = 0,
+
   // The ticks that have passed.
   pub readonly now: Int = 0,
 
@@ -334,10 +337,24 @@ fn Ring.run_while_busy(edit self, ticks: Int) {
       if from < to { @run_node(id, @now + from, to - from) }
     }
 
-    @is_quiet = @nodes.all(node => node?.is_idle() else true) and @links.all(word => word is :idle)
+    @is_quiet = @nodes.all(node => node?.is_idle() else true) and @are_links_empty()
   }
 
   @now += min(horizon, ticks)
+}
+
+// Each search goes on from the last one's slot. A purge stays in its slot for over a lap, and a
+// caller who runs a tick at a time would otherwise pay for the way there in every tick.
+fn Ring.are_links_empty(edit self) -> Bool {
+  claim result == @links.all(word => word is :idle)
+
+  if @links[@busy_slot..].find_where(word => word is not :idle) is some(ahead) {
+    @busy_slot += ahead
+  } else {
+    @busy_slot = @links[..@busy_slot].find_where(word => word is not :idle) else return true
+  }
+
+  false
 }
 
 fn Ring.run_node(edit self, id: Size, first_tick: Int, ticks: Size) {
