@@ -112,6 +112,14 @@ test "a ring that couldn't work is refused" {
   expect Ring.new([1], Options { buffer_words: each(15, 1 << 32) }) fails :bad_buffer_words(_)
 }
 
+test "a ring with the largest region and buffers can give its delay bound" {
+  // A test can't afford the memory, so the sizes are put in afterward.
+  var ring = Ring.new([0, 0], Options { frame_words: 2 })
+  ring.regions[1].end = 0xffff_ffff
+  ring.options.buffer_words = 0xffff_ffff
+  expect ring.delay_bound(1) > 0
+}
+
 test "a quiet ring skips any amount of time, and then still works" {
   var ring = Ring.new([1, 1, 1])
   ring.run(1 << 62)
