@@ -257,6 +257,8 @@ pub fn Ring.kill(edit self, node: Int) fails Refusal {
 // The most ticks that an update of this node's can take to reach every live node, whatever the
 // others send. After a death, count from the end of `recovery_bound` if that's later.
 pub fn Ring.delay_bound(self, owner: Int) -> Int fails Refusal {
+  claim never panics
+
   // The update may have to wait for the one before it.
   2 * @transfer_bound(@region(owner))
 }
@@ -265,6 +267,8 @@ pub fn Ring.delay_bound(self, owner: Int) -> Int fails Refusal {
 // That's time for the purge to go around, for each heir to finish the update that it has begun, and
 // for the dead regions to be sent again.
 pub fn Ring.recovery_bound(self) -> Int {
+  claim never panics
+
   var finishing = 0, resending = 0
   for node, region in @regions {
     if @is_alive(node) { continue }
