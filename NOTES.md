@@ -37,4 +37,6 @@
   links. `run` is exact.
 - Running for a negative number of ticks, or running or settling past the largest Int, is the
   caller's bug and panics.
-- `link_delay` and `buffer_words` are each under 2^32.
+- `link_delay` and `buffer_words` are each under 2^32. A ring is also refused if one region could take
+  over 2^54 ticks to send, as its bounds might not fit in an Int. One that's within these limits but
+  too large for the machine's memory ends the program.

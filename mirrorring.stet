@@ -32,6 +32,7 @@ pub type SetupError =
   | bad_link_delay(Int)
   | bad_frame_words(Int)
   | bad_buffer_words(Int)
+  | delay_too_long(Int)
 
 SetupError is Shown {
   fn text(self) -> Text {
@@ -41,12 +42,18 @@ SetupError is Shown {
       :bad_link_delay(ticks) => "link_delay has to be 1 to {max_setting}, not {ticks}"
       :bad_frame_words(words) => "frame_words has to be 2 to {max_frame_words}, not {words}"
       :bad_buffer_words(words) => "buffer_words has to be frame_words to {max_setting}, not {words}"
+      :delay_too_long(node) => "node {node}'s region could take over 2^54 ticks to send"
     }
   }
 }
 
-// This keeps the arithmetic in range. A link or a buffer of this many words would fill 64 GiB.
+// A link or a buffer of this many words would fill 64 GiB.
 const max_setting = 0xffff_ffff
+
+// With this limit, the bounds fit in an Int even when all the nodes but one have died.
+const max_transfer_ticks = 1 << 54
+
+type TransferTicks = Int where 0 <= it <= max_transfer_ticks
 
 pub type Refusal = no_such_node(Int) | dead(Int) | outside_region(Int)
 
@@ -64,6 +71,9 @@ pub type Ring {
   options: Options,
   regions: List<Span>,
 
+  // The `transfer_bound` of each region.
+  transfer_bounds: List<TransferTicks>,
+
   // A node that has died is none.
   nodes: List<Node?>,
 
@@ -79,7 +89,7 @@ pub type Ring {
   // Whether everything that was published has been delivered, and no frame is left on the ring.
   pub readonly is_quiet: Bool = true,
 }
-  claim @regions.size == @nodes.size
+  claim @regions.size == @transfer_bounds.size == @nodes.size and @nodes.size <= max_nodes
 
   // The nodes agree on who owns which addresses.
   claim every id, node in @nodes {
@@ -133,10 +143,17 @@ pub fn Ring.new(region_sizes: [Int], options: Options = Options {}) -> Ring fail
   frame_size = FrameSize.of(frame_words) else fail :bad_frame_words(frame_words)
   if not (frame_size <= buffer_words <= max_setting) { fail :bad_buffer_words(buffer_words) }
 
+  var transfer_bounds = List<TransferTicks>()
+  for node, size in region_sizes {
+    ticks = transfer_bound(size, region_sizes.size, options) else fail :delay_too_long(node)
+    transfer_bounds.push(ticks)
+  }
+
   regions = lay_out(region_sizes)
   nodes =
     List.filled_by(regions.size, id => some(Node.new(u8(id), regions, frame_size, buffer_words)))
-  Ring { options, regions, nodes, links: List.filled(regions.size * link_delay, Word.idle) }
+  links = List.filled(regions.size * link_delay, Word.idle)
+  Ring { options, regions, transfer_bounds, nodes, links }
 }
 
 pub fn Ring.node_count(self) -> Size { @nodes.size }
@@ -260,7 +277,7 @@ pub fn Ring.delay_bound(self, owner: Int) -> Int fails Refusal {
   claim never panics
 
   // The update may have to wait for the one before it.
-  2 * @transfer_bound(@region(owner))
+  2 * (@transfer_bounds.get(owner) else fail :no_such_node(owner))
 }
 
 // The most ticks from the latest death until the survivors agree on every dead node's region.
@@ -271,10 +288,12 @@ pub fn Ring.recovery_bound(self) -> Int {
 
   var finishing = 0, resending = 0
   for node, region in @regions {
+    invariant 0 <= finishing <= max_transfer_ticks and 0 <= resending <= node * max_transfer_ticks
+
     if @is_alive(node) { continue }
-    resending += @transfer_bound(region)
+    resending += @transfer_bounds[node]
     if region.size() > 0 and @heir(node) is some(heir) {
-      finishing = max(finishing, @transfer_bound(@regions[heir]))
+      finishing = max(finishing, @transfer_bounds[heir])
     }
   }
 
@@ -291,17 +310,17 @@ fn Ring.heir(self, dead: Size) -> Size? {
   none
 }
 
-// The most ticks that it takes to send a region and get it back.
-fn Ring.transfer_bound(self, region: Span) -> Int {
-  Options { link_delay, frame_words, buffer_words } = @options
-  frames = max_update_words(region.size()).ceil_div(frame_words - 1)
+// The most ticks that it takes to send a region and get it back, or none if that's too many.
+fn transfer_bound(region_size: Size, node_count: Size, options: Options) -> TransferTicks? {
+  Options { link_delay, frame_words, buffer_words } = options
+  frames = max_update_words(region_size).ceil_div(frame_words - 1)
 
   // At each node a word waits for at most the words ahead of it, and one of that node's frames.
-  lap = @nodes.size * (link_delay + buffer_words + frame_words)
+  lap = node_count * (link_delay + buffer_words + frame_words)
 
   // A node's buffer never holds more words than the node has on the ring, so it's empty a lap after
   // the node last spoke. The node then lets one passing frame finish, and sends its own.
-  frames * (lap + 2 * frame_words)
+  TransferTicks.of(try frames.checked_mul(lap + 2 * frame_words))
 }
 
 // Lets time pass. Once the ring is quiet, the rest of the ticks cost nothing.

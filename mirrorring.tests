@@ -100,6 +100,7 @@ test "a node that doesn't exist is refused" {
   expect ring.version(0, node) fails :no_such_node(_)
   expect ring.version(node, 0) fails :no_such_node(_)
   expect ring.traffic(node) fails :no_such_node(_)
+  expect ring.delay_bound(node) fails :no_such_node(_)
 }
 
 test "a ring that couldn't work is refused" {
@@ -112,12 +113,14 @@ test "a ring that couldn't work is refused" {
   expect Ring.new([1], Options { buffer_words: each(15, 1 << 32) }) fails :bad_buffer_words(_)
 }
 
-test "a ring with the largest region and buffers can give its delay bound" {
-  // A test can't afford the memory, so the sizes are put in afterward.
-  var ring = Ring.new([0, 0], Options { frame_words: 2 })
-  ring.regions[1].end = 0xffff_ffff
-  ring.options.buffer_words = 0xffff_ffff
-  expect ring.delay_bound(1) > 0
+test "a ring is refused if its bounds would be too long to count" {
+  options = Options { link_delay: 1, frame_words: 2, buffer_words: 0xffff_ffff }
+  expect Ring.new([0, 0xffff_ffff], options) fails :delay_too_long(1)
+
+  // This region takes 2^22 frames, and each may take 2^32 ticks.
+  longest = Options { ..options, buffer_words: (1 << 32) - 7 }
+  expect transfer_bound((1 << 25) - 16, 1, longest) == 1 << 54
+  expect Ring.new([(1 << 25) - 15], longest) fails :delay_too_long(0)
 }
 
 test "a quiet ring skips any amount of time, and then still works" {
