@@ -129,8 +129,13 @@ pub fn Ring.new(region_sizes: [Int], options: Options = Options {}) -> Ring fail
     result.regions.size == region_sizes.size
       and are_laid_out(result.regions, result.regions.last()?.end else 0)
       and every node, size in region_sizes {
-        result.is_alive(node) and result.regions[node].size() == size
+        result.is_alive(node) and result.regions[node].end == result.regions[node].start + size
       }
+  }
+
+  // With the default options, any number of nodes and size of region within the limits will do.
+  claim if options == (Options {}) {
+    succeeds == (1 <= region_sizes.size <= 256 and region_sizes.all(size => 0 <= size < 1 << 32))
   }
 
   Options { link_delay, frame_words, buffer_words } = options
@@ -160,6 +165,9 @@ pub fn Ring.node_count(self) -> Size { @nodes.size }
 
 // The addresses that a node owns.
 pub fn Ring.region(self, node: Int) -> Span fails Refusal {
+  claim succeeds == (0 <= node < @nodes.size)
+  claim if succeeds { result == @regions[node] }
+
   @regions.get(node) else fail :no_such_node(node)
 }
 
