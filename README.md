@@ -104,7 +104,8 @@ The proofs are about calls that return. None says that an update arrives, or whe
 - **That the ring moves,** so that each word reaches each live node in turn, a frame's data stays with
   its head, and the ring goes quiet.
 - **Both bounds,** and that the survivors agree.
-- **That nearby changes are merged across no more than 8 bytes.**
+- **That the gap across which changes are merged is 8 bytes.** For a given gap, it's proved that
+  changes are merged exactly when they're that near.
 
 tests/model.tests checks every reader after every tick against a plain record of what was published,
 on random rings with random deaths. The merging, the buffer and the clock are each compared with a

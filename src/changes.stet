@@ -91,6 +91,12 @@ pub fn Changes.drain(edit self, max_gap: Size) -> List<Span> {
   }
 
   claim every i in 1..result.size { result[i - 1].end + max_gap < result[i].start }
+
+  // No more than `max_gap` unchanged bytes in a row are sent.
+  claim every at: Size {
+    if covers(result, at) { (old self).has_mark_within(at, max_gap) }
+  }
+
   claim every at: Size { not @is_marked(at) }
 
   @blocks.sort()
@@ -103,6 +109,10 @@ pub fn Changes.drain(edit self, max_gap: Size) -> List<Span> {
 
     invariant every span in spans {
       span.start < span.end and @is_marked(span.start) and @is_marked(span.end - 1)
+    }
+
+    invariant every at: Size {
+      if covers(spans, at) { @has_mark_within(at, max_gap) }
     }
 
     invariant every i in 1..spans.size { spans[i - 1].end + max_gap < spans[i].start }
@@ -126,10 +136,19 @@ pub fn Changes.drain(edit self, max_gap: Size) -> List<Span> {
         }
       }
 
+      invariant every at: Size {
+        if covers(spans, at) { @has_mark_within(at, max_gap) }
+      }
+
       invariant if spans.size > 0 { spans[spans.size - 1].end <= block * block_size + done }
 
       (first, count) = take_lowest_run(edit mask)
       start = block * block_size + first
+      prove every at in start..start + count { @is_marked(at) }
+      prove every at in start - max_gap..start + count {
+        @is_marked(max(at, start)) and @has_mark_within(at, max_gap)
+      }
+
       add_span(edit spans, Span { start, end: start + count }, max_gap)
       spec done = first + count
     }
@@ -137,6 +156,11 @@ pub fn Changes.drain(edit self, max_gap: Size) -> List<Span> {
 
   @clear()
   spans
+}
+
+// This byte is marked, or one of the next `distance` bytes is.
+spec fn Changes.has_mark_within(self, at: Int, distance: Size) -> Bool {
+  any marked in at..=at + distance { @is_marked(marked) }
 }
 
 pub spec fn covers(spans: [Span], at: Int) -> Bool {
@@ -150,6 +174,12 @@ inline fn add_span(edit spans: List<Span>, span: Span, max_gap: Size) {
 
   claim every at: Size {
     if covers(old spans, at) or span.start <= at < span.end { covers(spans, at) }
+  }
+
+  claim every at: Size {
+    if covers(spans, at) {
+      covers(old spans, at) or span.start - max_gap <= at < span.end
+    }
   }
 
   if edit spans.last() is some(last) and span.start - last.end <= max_gap {
