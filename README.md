@@ -114,10 +114,10 @@ Other tests cover 66,000 updates in a row, versions up to 2^55, an update of ove
 few bytes at offsets up to the end of the largest region. None sends all of that region.
 
 ## What's checked at run time
-A node panics if another sends it an update of its own region, or if an update is malformed. No test
-has seen either, and the updates that a node loads are proved to be well formed. Each call of `settle`
-checks that the ring has gone quiet, and panics if the clock ran out first. The indexes and sums that
-aren't proved safe are checked too.
+A node panics if another sends it an update of its own region, or if an update is malformed. No ring
+has been seen to do either, and the updates that a node loads are proved to be well formed. Each call
+of `settle` checks that the ring has gone quiet, and panics if the clock ran out first. The indexes
+and sums that aren't proved safe are checked too.
 
 ## Speed
 bench/main.stet times the simulation. Moving a word past a node takes roughly 10 ns, so a step in
