@@ -111,7 +111,8 @@ tests/model.tests checks every reader after every tick against a plain record of
 on random rings with random deaths. The merging, the buffer and the clock are each compared with a
 plain version too. The bounds are held to saturated rings, with large and with several dead regions.
 Other tests cover 66,000 updates in a row, versions up to 2^55, an update of over 65,536 frames, and a
-few bytes at offsets up to the end of the largest region. None sends all of that region.
+few bytes at offsets up to the end of the largest region. slow/whole_region.stet sends all of that
+region, and is run by hand.
 
 ## What's checked at run time
 A node panics if another sends it an update of its own region, or if an update is malformed. No ring
