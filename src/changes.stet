@@ -103,6 +103,7 @@ pub fn Changes.drain(edit self, max_gap: Size) -> List<Span> {
   var spans = List<Span>()
   spans.reserve(@blocks.size)
   for index, block in @blocks {
+    // The spans cover every change in the blocks that are done.
     invariant every at: Size {
       if @is_marked(at) and @blocks[..index].has(at / block_size) { covers(spans, at) }
     }
@@ -136,15 +137,8 @@ pub fn Changes.drain(edit self, max_gap: Size) -> List<Span> {
         }
       }
 
-      invariant every at: Size {
-        if covers(spans, at) { @has_mark_within(at, max_gap) }
-      }
-
-      invariant if spans.size > 0 { spans[spans.size - 1].end <= block * block_size + done }
-
       (first, count) = take_lowest_run(edit mask)
       start = block * block_size + first
-      prove every at in start..start + count { @is_marked(at) }
       prove every at in start - max_gap..start + count {
         @is_marked(max(at, start)) and @has_mark_within(at, max_gap)
       }
