@@ -65,7 +65,8 @@ A link carries one word of 8 bytes in each tick. `Options` sets the rest:
 The proofs are about calls that return. None says that an update arrives, or when.
 
 **Only an owner changes its region.** These hold for the ring's own calls.
-- Regions have the sizes that were asked for, and don't overlap.
+- Regions have the sizes that were asked for, and don't overlap. With the default options, every
+  ring within the limits on nodes and regions is accepted.
 - A write is accepted exactly when its node is alive and it's inside that node's region. It goes to
   that node's draft, and changes nothing that any node can read.
 - A publish puts the whole draft in the node's own copy of its own region, and changes nothing else
@@ -97,19 +98,21 @@ The proofs are about calls that return. None says that an update arrives, or whe
 - When `is_quiet` is true, no word is on a link or in a buffer, and no live node has a published
   change to send or an update in its outbox.
 
+**Asking for a bound never panics,** on any ring that was accepted.
+
 ## What's only tested
 - **That the stages of an update fit together.** That covers a node's use of its inbox and outbox,
   frames of several senders that alternate, purges and sending again. Above all, it isn't proved that
   every reader has one update before its owner loads the next.
 - **That the ring moves,** so that each word reaches each live node in turn, a frame's data stays with
   its head, and the ring goes quiet.
-- **Both bounds,** and that the survivors agree.
+- **That both bounds are long enough,** and that the survivors agree.
 - **That the gap across which changes are merged is 8 bytes.** For a given gap, it's proved that
   changes are merged exactly when they're that near.
 
 tests/model.tests checks every reader after every tick against a plain record of what was published,
 on random rings with random deaths. The merging, the buffer and the clock are each compared with a
-plain version too. The bounds are held to saturated rings, with large and with several dead regions.
+plain version too. The bounds are held to saturated rings, with large heirs and several dead regions.
 Other tests cover 66,000 updates in a row, versions up to 2^55, an update of over 65,536 frames, and a
 few bytes at offsets up to the end of the largest region. slow/whole_region.stet sends all of that
 region, and is run by hand.
@@ -124,4 +127,5 @@ and sums that aren't proved safe are checked too.
 bench/main.stet times the simulation. Moving a word past a node takes roughly 10 ns, so a step in
 which 8 nodes each change 384 bytes takes about 40 µs. Time in which the ring is quiet costs nothing.
 Every node holds the whole array, a draft of its own region, and room for the largest update that it
-has had from each sender. While it encodes an update, it also holds 16 bytes for each range.
+has sent, and that it has had from each sender, itself included. While it encodes an update, it also
+holds 16 bytes for each range.
