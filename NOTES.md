@@ -30,8 +30,9 @@
 - A node sees its own update as soon as it publishes it.
 - A dead node's region stays readable, at the latest version that any survivor received. Its later
   updates and its unpublished writes are lost.
-- A dead node's heir, the next live node, learns of the death within two laps of the links. It
-  finishes any update that it has begun by then, and sends the dead region before its own next one.
+- A dead node's heir, the next live node, knows that it's the heir within two laps of the links after
+  the latest death. It finishes any update that it has begun by then, and sends the dead region before
+  its own next one.
 - A bypassed node's links keep their delay. When the last node dies, the links are emptied.
 - `settle` may move the clock past the moment that the ring went quiet, by less than two laps of the
   links. `run` is exact.
