@@ -280,7 +280,8 @@ pub fn Ring.kill(edit self, node: Int) fails Refusal {
 }
 
 // The most ticks that an update of this node's can take to reach every live node, whatever the
-// others send. After a death, count from the end of `recovery_bound` if that's later.
+// others send. After a death, count from the end of `recovery_bound` if that's later. Until then
+// it takes at most twice this, from the publish or from two laps of the links after the death.
 pub fn Ring.delay_bound(self, owner: Int) -> Int fails Refusal {
   claim never panics
 
@@ -289,33 +290,19 @@ pub fn Ring.delay_bound(self, owner: Int) -> Int fails Refusal {
 }
 
 // The most ticks from the latest death until the survivors agree on every dead node's region.
-// That's time for the purge to go around, for each heir to finish the update that it has begun, and
-// for the dead regions to be sent again.
+// That's time for the purge to go around, and for the dead regions to be sent again.
 pub fn Ring.recovery_bound(self) -> Int {
   claim never panics
 
-  var finishing = 0, resending = 0
-  for node, region in @regions {
-    invariant 0 <= finishing <= max_transfer_ticks and 0 <= resending <= node * max_transfer_ticks
+  var resending = 0, has_heir = false
+  for node, ticks in @transfer_bounds {
+    invariant 0 <= resending <= (node - Int(has_heir)) * max_transfer_ticks
 
-    if @is_alive(node) { continue }
-    resending += @transfer_bounds[node]
-    if region.size() > 0 and @heir(node) is some(heir) {
-      finishing = max(finishing, @transfer_bounds[heir])
-    }
+    if @is_alive(node) { has_heir = true } else { resending += ticks }
   }
 
-  2 * @links.size + finishing + resending
-}
-
-// The first live node after a dead one, which sends that one's region again.
-fn Ring.heir(self, dead: Size) -> Size? {
-  for ahead in 1..@nodes.size {
-    node = (dead + ahead) % @nodes.size
-    if @is_alive(node) { return node }
-  }
-
-  none
+  // Each frame of a dead region may have to wait for one of its heir's own.
+  2 * @links.size + if has_heir { 2 * resending } else { resending }
 }
 
 // The most ticks that it takes to send a region and get it back, or none if that's too many.

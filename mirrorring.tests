@@ -422,24 +422,42 @@ fn Ring.fill_region(edit self, node: Int, byte: u8) {
   @publish(node)
 }
 
-// The nodes before `heir` die, and those after it saturate the ring. Returns the ticks from the
-// deaths until all have an update of the heir's, which waits while it sends the dead regions.
+// Has each live node change its whole region, if it isn't still waiting to send its last change.
+fn Ring.saturate(edit self) {
+  for node in 0..@node_count() {
+    if not @is_alive(node) { continue }
+    version = @version(node, node)
+    reader = (node + 1) % @node_count()
+    if not @is_alive(reader) or @version(reader, node) >= version - 1 {
+      @fill_region(node, u8(1 + version % 255))
+    }
+  }
+}
+
+// The nodes before `heir` die, and the rest saturate the ring. Returns the ticks from the deaths
+// until the heir has had all the dead regions back.
 fn Ring.ticks_to_recover(edit self, heir: Int) -> Int {
   for node in 0..heir { @fill_region(node, 1) }
   @settle()
   died_at = @now
   for node in 0..heir { @kill(node) }
-  for node in heir + 1..@node_count() { @fill_region(node, 1) }
-  @run(50)
-  @fill_region(heir, 1)
-  while @version(@node_count() - 1, heir) == 0 { @run(1) }
+  while @now < died_at + 2 * @links.size or @is_copying(heir) {
+    if (@now - died_at) % 1000 < 2 { @saturate() }
+    @run(1)
+  }
+
   @now - died_at
 }
 
+fn Ring.is_copying(self, heir: Int) -> Bool {
+  node = @nodes[heir] else return false
+  node.is_copying()
+}
+
 test "the recovery bound covers sending a large dead region on a saturated ring" {
-  var ring = Ring.new([65_536, 8, 65_536, 65_536])
+  var ring = Ring.new([65_536; 4])
   ticks = ring.ticks_to_recover(1)
-  expect ticks <= ring.recovery_bound() + ring.delay_bound(1)
+  expect ticks <= ring.recovery_bound()
 
   // The ring really was saturated, and the bound is within a few times of what it took.
   expect ring.recovery_bound() < 4 * ticks
@@ -447,14 +465,18 @@ test "the recovery bound covers sending a large dead region on a saturated ring"
 
 test "the recovery bound covers every dead region that one node has to send" {
   dead = each(1..=4)
-  sizes = List.filled(dead, 2048) + [8] + List.filled(10, 32_768)
+  sizes = List.filled(dead, 2048) + List.filled(11, 32_768)
   var ring = Ring.new(sizes, Options { link_delay: 1, frame_words: 2, buffer_words: 2 })
   ticks = ring.ticks_to_recover(dead)
-  expect ticks <= ring.recovery_bound() + ring.delay_bound(dead)
-  expect ring.recovery_bound() < 3 * ticks
+  expect ticks <= ring.recovery_bound()
+
+  // Each region takes 258 frames, and the heir sent one of its own for each. The more nodes are
+  // dead, the more of the ring it gets, and the looser the bound is.
+  expect ring.traffic(dead).frames >= 2 * 258 * dead
+  expect ring.recovery_bound() < [3, 5, 5, 7][dead - 1] * ticks
 }
 
-test "the survivors agree within the recovery bound, though the heir has a large update to send" {
+test "a dead node's region doesn't wait for its heir's large update" {
   var ring = Ring.new([1, 65_536, 0, 0], Options { link_delay: 10 })
   ring.fill_region(0, 7)
 
@@ -463,29 +485,53 @@ test "the survivors agree within the recovery bound, though the heir has a large
   ring.kill(2)
   ring.kill(0)
   ring.fill_region(1, 1)
-  ring.run(ring.recovery_bound())
+  ring.run(min(ring.recovery_bound(), 1000))
   expect ring.memory(1)[0] == 7 and ring.memory(3)[0] == 7
 }
 
-test "the recovery bound is two laps of the links, the largest heir's region and each dead one" {
+test "an heir's update doesn't wait for a large dead region" {
+  var ring = Ring.new([65_536, 8, each(0, 65_536), 0])
+  ring.fill_region(0, 1)
+  ring.settle()
+  ring.kill(0)
+  ring.fill_region(2, 1)
+  ring.run(50)
+  ring.fill_region(1, 1)
+  ring.run(2 * ring.delay_bound(1))
+  expect ring.version(3, 1) == 1 and ring.is_copying(1)
+}
+
+test "a dead region isn't sent again when another node dies" {
+  var ring = Ring.new([800, 0, 0, 0])
+  ring.fill_region(0, 1)
+  ring.settle()
+  ring.kill(0)
+  ring.settle()
+  before = ring.traffic(1)
+  ring.kill(each(2, 3))
+  ring.settle()
+  expect before.words > 100 and ring.traffic(1) == before
+}
+
+test "the recovery bound is two laps of the links, and twice each dead region" {
   var ring = Ring.new([1024, 0, 4096, 200], Options { link_delay: 10 })
   expect ring.recovery_bound() == 80
 
   // A frame may take a lap of 4 * (10 + 16 + 16) ticks and 32 more.
   // The regions take 9, 1, 35 and 2 frames.
   ring.kill(0)
-  expect ring.recovery_bound() == 80 + (1 + 9) * 200
+  expect ring.recovery_bound() == 80 + 2 * 9 * 200
   ring.settle()
   ring.kill(2)
-  expect ring.recovery_bound() == 80 + (2 + 9 + 35) * 200
+  expect ring.recovery_bound() == 80 + 2 * (9 + 35) * 200
 }
 
-test "a node that only reads leaves its heir nothing to send, unless it was an heir itself" {
+test "an heir's own region doesn't count in the recovery bound" {
   var ring = Ring.new([0, 4096, 0, 1024], Options { link_delay: 10 })
   ring.kill(0)
-  expect ring.recovery_bound() == 80 + 1 * 200
+  expect ring.recovery_bound() == 80 + 2 * 1 * 200
   ring.kill(3)
-  expect ring.recovery_bound() == 80 + (35 + 1 + 9) * 200
+  expect ring.recovery_bound() == 80 + 2 * (1 + 9) * 200
 }
 
 test "the delay bound counts every frame of a whole region, and every buffer on the way" {

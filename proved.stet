@@ -2,7 +2,7 @@
 import ./src/changes { Changes }
 import ./src/frames { Inbox, Outbox }
 import ./src/mirror { Mirror, marks_differences }
-import ./src/wire { RingSize, Route, Word, links_between, word_size }
+import ./src/wire { RingSize, Route, Word, links_between, stream_of, word_size }
 
 // Follows a frame or a purge that meets these nodes in turn, and counts those that pass it on. They
 // can be any nodes in any order, so it doesn't matter which have died, or when. `Node.run` claims
@@ -65,7 +65,7 @@ pub data Arrival { updates: List<List<u8>>, has_gaps: Bool }
 // Sends an outbox's update from its start, with a gap in place of the words at the positions in
 // `lost`. The inbox may hold anything from earlier frames, such as a try that was cut short.
 pub fn send_in_frames(edit outbox: Outbox, edit inbox: Inbox, lost: [Int]) -> Arrival {
-  require outbox.bytes_sent == 0, outbox.sender < inbox.assemblies.size
+  require outbox.bytes_sent == 0, stream_of(outbox.sender, outbox.kind) < inbox.assemblies.size
   require 0 < outbox.update.size <= 1 << 33, outbox.update.size % word_size == 0
 
   // Serials wrap around, so the inbox mustn't have missed billions of frames.
@@ -126,7 +126,7 @@ pub fn send_in_frames(edit outbox: Outbox, edit inbox: Inbox, lost: [Int]) -> Ar
 
 // How many frames have been started since the one that the inbox could join on, if there is one.
 spec fn frames_missed(outbox: Outbox, inbox: Inbox) -> Int? {
-  assembly = inbox.assemblies.get(outbox.sender) else return none
+  assembly = inbox.assemblies.get(stream_of(outbox.sender, outbox.kind)) else return none
   wanted = assembly.next_serial else return none
   some(Int(outbox.last_serial +% 1 -% wanted))
 }
@@ -134,7 +134,7 @@ spec fn frames_missed(outbox: Outbox, inbox: Inbox) -> Int? {
 // The inbox has all that has been sent, and is ready for the next word.
 spec fn is_in_step(outbox: Outbox, inbox: Inbox, left_in_frame: Int) -> Bool {
   sent = outbox.bytes_sent
-  assembly = inbox.assemblies.get(outbox.sender) else return false
+  assembly = inbox.assemblies.get(stream_of(outbox.sender, outbox.kind)) else return false
   if sent == 0 and left_in_frame == 0 { return (frames_missed(outbox, inbox) else 0) < 1 << 31 }
   if sent > outbox.update.size or assembly.bytes != outbox.update[..sent] { return false }
   if left_in_frame == 0 {
@@ -143,6 +143,7 @@ spec fn is_in_step(outbox: Outbox, inbox: Inbox, left_in_frame: Int) -> Bool {
 
   inbox.head is some(head)
     and head.route.origin == outbox.sender
+    and head.kind == outbox.kind
     and head.serial == outbox.last_serial
     and head.is_last == (sent + left_in_frame * word_size == outbox.update.size)
     and inbox.words_to_come == left_in_frame

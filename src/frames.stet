@@ -1,10 +1,11 @@
 // Cuts an update into frames at the sender, and puts it together again at each receiver.
-import ./wire { FrameSize, Head, RingSize, Route, Word, word_size }
+import ./wire { FrameSize, Head, Kind, RingSize, Route, Word, stream_of, word_size }
 
 // Holds one update, from when it's loaded until all of it has come back around the ring.
 pub type Outbox {
   pub readonly sender: u8,
   max_frame_size: FrameSize,
+  pub readonly kind: Kind = :update,
   pub readonly update: List<u8> = [],
   pub readonly bytes_sent: Size = 0,
   pub readonly last_serial: u32 = 0,
@@ -17,10 +18,11 @@ pub fn Outbox.new(sender: u8, max_frame_size: FrameSize) -> Outbox {
 pub fn Outbox.is_empty(self) -> Bool { @update.is_empty() }
 
 // Has `encode` write the next update, in whole words.
-pub fn Outbox.load(edit self, encode: fn(edit List<u8>)) {
+pub fn Outbox.load(edit self, encode: fn(edit List<u8>), kind: Kind = :update) {
   require @is_empty()
 
   encode(edit @update)
+  @kind = kind
   @bytes_sent = 0
 }
 
@@ -37,6 +39,7 @@ pub fn Outbox.next_head(edit self, frame_size: FrameSize) -> Word {
   :head(Head {
     serial: @last_serial,
     route: Route { origin: @sender },
+    kind: @kind,
     data_words: u8(frame_size - 1),
     is_first: @bytes_sent == 0,
     is_last: frame_size - 1 == @words_unsent(),
@@ -54,13 +57,16 @@ pub fn Outbox.restart(edit self) { @bytes_sent = 0 }
 // Says that an update of this sender's has come back whole, ending in the frame with this serial.
 // If that's the one that was sent last, every live node has it.
 pub fn Outbox.confirm(edit self, serial: u32) {
-  if @words_unsent() == 0 and serial == @last_serial {
-    @update.clear()
-    @bytes_sent = 0
-  }
+  if @words_unsent() == 0 and serial == @last_serial { @clear() }
 }
 
-// Collects each sender's frames out of the readers' sight. An update with any word missing is never
+// Drops the update, however much of it has been sent.
+pub fn Outbox.clear(edit self) {
+  @update.clear()
+  @bytes_sent = 0
+}
+
+// Collects each stream's frames out of the readers' sight. An update with any word missing is never
 // handed over.
 pub type Inbox {
   pub readonly assemblies: List<Assembly>,
@@ -74,11 +80,11 @@ pub type Inbox {
 pub data Assembly { bytes: List<u8> = [], next_serial: u32? = none }
 
 pub fn Inbox.new(ring_size: RingSize) -> Inbox {
-  Inbox { assemblies: List.filled(ring_size, Assembly {}) }
+  Inbox { assemblies: List.filled(2 * ring_size, Assembly {}) }
 }
 
 pub fn Inbox.begin_frame(edit self, head: Head) {
-  edit assembly = @assemblies[head.route.origin]
+  edit assembly = @assemblies[stream_of(head.route.origin, head.kind)]
   if head.is_first { assembly.bytes.clear() }
   @head = if head.is_first or assembly.next_serial == head.serial { head } else { none }
   @words_to_come = head.data_words
@@ -94,7 +100,7 @@ pub fn Inbox.end_frame(edit self) { @head = none }
 // update, calls `deliver` with the update and the head of its last frame.
 pub fn Inbox.receive_data(edit self, words: [Word], deliver: fn([u8], Head)) -> Size {
   head = @head else return words.find_where(word => word is not :data(_)) else words.size
-  edit assembly = @assemblies[head.route.origin]
+  edit assembly = @assemblies[stream_of(head.route.origin, head.kind)]
   var count = 0
   for word in words.first_items(@words_to_come) {
     :data(value) = word else break

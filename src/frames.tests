@@ -1,6 +1,6 @@
 // Sends an update of `words` words, in which every byte is `fill`.
-fn Outbox.send(edit self, words: Size, fill: u8) -> List<Word> {
-  @load((edit update) => update.grow_by(words * 8, fill))
+fn Outbox.send(edit self, words: Size, fill: u8, kind: Kind = :update) -> List<Word> {
+  @load((edit update) => update.grow_by(words * 8, fill), kind)
   var sent = List<Word>()
   while @next_frame_size() is some(size) {
     sent.push(@next_head(size))
@@ -37,6 +37,14 @@ test "two senders' frames can alternate" {
   var first = Outbox.new(0, 3), second = Outbox.new(1, 3)
   a = first.send(4, 1)
   b = second.send(4, 2)
+  expect delivered(a[..3] + b[..3] + a[3..] + b[3..])
+    == [List.filled(32, u8(1)), List.filled(32, u8(2))]
+}
+
+test "a sender's own update and its copy of another's region can alternate" {
+  var own = Outbox.new(0, 3), recovery = Outbox.new(0, 3)
+  a = own.send(4, 1)
+  b = recovery.send(4, 2, :region_copy)
   expect delivered(a[..3] + b[..3] + a[3..] + b[3..])
     == [List.filled(32, u8(1)), List.filled(32, u8(2))]
 }

@@ -1,12 +1,13 @@
 // One computer and its ring adapter. It knows of the others only by the words that reach it.
 import ./changes { Changes, Span }
 import ./frames { Inbox, Outbox }
+import ./heir { Heir }
 import ./insertion { InsertionBuffer }
 import ./mirror { Mirror, are_laid_out, marks_differences, turns_into }
 import ./routes {
   count_on, gain, gain_of_one, gain_of_unrouted, onward_route, route_of, same_routes,
 }
-import ./wire { FrameSize, Head, RingSize, Route, Word, links_between }
+import ./wire { FrameSize, Head, RingSize, Route, Word }
 
 // What a node has put on the ring itself. `words` includes the frames' heads.
 pub data Traffic { frames: Int = 0, words: Int = 0 }
@@ -23,21 +24,24 @@ pub type Node {
   // What has been published since the outbox was last loaded.
   unsent: Changes,
 
-  // How many nodes in a row are known to be dead just before this one, and how many of their
-  // regions it has dealt with.
-  dead_before: Size = 0,
-  regions_inherited: Size = 0,
-
+  heir: Heir,
   inbox: Inbox,
-  outbox: Outbox,
   buffer: InsertionBuffer,
+
+  // The first is for the node's own updates, and the second is for dead nodes' regions. Their
+  // frames take turns.
+  outbox: Outbox,
+  recovery: Outbox,
+
+  // Whether the frame that the node started last is from `recovery`.
+  is_recovery_frame: Bool = false,
 
   // Whether the frame that's arriving goes on to the next node.
   is_forwarding: Bool = false,
   pub readonly traffic: Traffic = Traffic {},
 }
-  claim @outbox.sender == @id
-  claim @ring_size == @mirror.regions.size and @id < @ring_size and @dead_before < @ring_size
+  claim @outbox.sender == @id and @recovery.sender == @id
+  claim @ring_size == @mirror.regions.size and @id < @ring_size
 
   // No write is forgotten before it's published.
   claim marks_differences(@written, @mirror.region(@id), @draft)
@@ -52,9 +56,11 @@ pub fn Node.new(id: u8, regions: [Span], frame_size: FrameSize, buffer_size: Siz
     draft: List.filled(regions[id].size(), u8(0)),
     written: Changes.new(regions[id].size()),
     unsent: Changes.new(regions[id].size()),
+    heir: Heir.new(regions.size),
     inbox: Inbox.new(regions.size),
-    outbox: Outbox.new(id, frame_size),
     buffer: InsertionBuffer.new(buffer_size),
+    outbox: Outbox.new(id, frame_size),
+    recovery: Outbox.new(id, frame_size),
   }
 }
 
@@ -71,7 +77,8 @@ pub spec fn Node.has_only_received(self, earlier: Node) -> Bool {
 pub spec fn Node.has_nothing_left(self) -> Bool {
   @outbox.update.is_empty()
     and @buffer.waiting().is_empty()
-    and @regions_inherited >= @dead_before
+    and @recovery.update.is_empty()
+    and @heir.has_copied_all(@mirror.versions)
     and every at: Size { not @unsent.is_marked(at) }
 }
 
@@ -132,10 +139,12 @@ pub fn Node.publish(edit self) {
 pub fn Node.is_idle(self) -> Bool {
   claim if result { @has_nothing_left() }
 
-  @outbox.is_empty()
-    and @unsent.is_empty()
-    and @buffer.size == 0
-    and @regions_inherited == @dead_before
+  @outbox.is_empty() and @unsent.is_empty() and @buffer.size == 0 and not @is_copying()
+}
+
+// Whether a dead node's region is still to be sent, or still on its way around.
+pub fn Node.is_copying(self) -> Bool {
+  not @recovery.is_empty() or @heir.next_copy(@mirror.versions) is not none
 }
 
 // Runs for one tick for each word, and replaces the word that arrives with the one that goes out.
@@ -192,10 +201,14 @@ pub fn Node.run(edit self, edit words: [Word]) {
         prove every i in 0..words.size { route_of(words[i]) == route_of(before[i]) }
         proof same_routes(words, before)
         proof gain_of_unrouted(old words, from, at, @id, @ring_size)
-        if returned is some(serial) {
+        if returned is some(head) {
           @transmit_between(edit words, transmitted, at - 1)
           transmitted = at - 1
-          @outbox.confirm(serial)
+          if head.kind is :update {
+            @outbox.confirm(head.serial)
+          } else {
+            @recovery.confirm(head.serial)
+          }
         }
       }
       :purge(route) => {
@@ -223,9 +236,9 @@ fn Node.receive_head(edit self, head: Head) -> Word {
   if onward is some(route) { :head(Head { ..head, route }) } else { :idle }
 }
 
-// Takes the run of data that `words` begins with. Returns its length, and the serial of its frame
+// Takes the run of data that `words` begins with. Returns its length, and the head of its frame
 // if it ends an update that this node sent.
-fn Node.receive_data(edit self, edit words: [Word]) -> (Size, u32?) {
+fn Node.receive_data(edit self, edit words: [Word]) -> (Size, Head?) {
   claim @has_only_received(old self)
   claim result.0 <= words.size and words[result.0..] == (old words)[result.0..]
   claim every at in 0..result.0 {
@@ -233,10 +246,10 @@ fn Node.receive_data(edit self, edit words: [Word]) -> (Size, u32?) {
       and words[at] == if @is_forwarding { (old words)[at] } else { :idle }
   }
 
-  var returned: u32? = none
+  var returned: Head? = none
   count = @inbox.receive_data(words, (update, head) => {
     if head.route.origin == @id {
-      returned = head.serial
+      returned = head
     } else {
       if update[0] == @id {
         panic("another node sent the region of node {@id}, which is alive")
@@ -257,13 +270,15 @@ fn Node.receive_purge(edit self, route: Route) -> Word {
 
   @inbox.end_frame()
   @is_forwarding = false
-  @count_dead_before(route)
+  @heir.learn_wards(route, @id, @ring_size)
   onward = route.onward(@id, @ring_size) else return :idle
 
   // The buffer is emptied too. It drains into the gaps that the node's own frames leave when they
   // return, and those frames may now be lost, so on a busy ring it might never drain.
   @buffer.purge()
   @outbox.restart()
+  if @recovery.update.first() is some(owner) { @heir.forget_copy(owner) }
+  @recovery.clear()
   :purge(onward)
 }
 
@@ -288,7 +303,8 @@ fn Node.transmit(edit self, edit words: [Word]) {
   claim @passing(words) == (old self).passing(old words)
 
   if words.is_empty() { return }
-  if @outbox.is_empty() { @load_outbox() }
+  if @outbox.is_empty() and not @unsent.is_empty() { @load_update() }
+  if @recovery.is_empty() { @load_copy() }
 
   var at = 0
   while at < words.size {
@@ -299,6 +315,7 @@ fn Node.transmit(edit self, edit words: [Word]) {
 
     if @buffer.is_speaking() {
       count = min(@buffer.words_to_speak, words.size - at)
+      edit source = if @is_recovery_frame { @recovery } else { @outbox }
       for done, edit word in words[at..at + count] {
         invariant @passing(words) == (old self).passing(old words) + done
         invariant every route: Route {
@@ -306,12 +323,12 @@ fn Node.transmit(edit self, edit words: [Word]) {
         }
 
         @buffer.hold(word)
-        word = @outbox.next_data()
+        word = source.next_data()
       }
 
       @traffic.words += count
       at += count
-    } else if @outbox.next_frame_size() is some(size) {
+    } else if @next_frame() is some((is_recovery, size)) {
       while at < words.size and not @buffer.try_start(size, words[at]) {
         invariant @passing(words) == (old self).passing(old words)
         invariant every route: Route {
@@ -324,7 +341,8 @@ fn Node.transmit(edit self, edit words: [Word]) {
 
       if at == words.size { return }
       @buffer.hold(words[at])
-      words[at] = @outbox.next_head(size)
+      words[at] = if is_recovery { @recovery.next_head(size) } else { @outbox.next_head(size) }
+      @is_recovery_frame = is_recovery
       @traffic.frames += 1
       @traffic.words += 1
       at += 1
@@ -335,6 +353,25 @@ fn Node.transmit(edit self, edit words: [Word]) {
       return  // With nothing to say and nothing waiting, the rest go straight through.
     }
   }
+}
+
+// Whether the next frame is from `recovery`, and its size.
+fn Node.next_frame(self) -> (Bool, FrameSize)? {
+  // Neither outbox waits for more than one frame of the other's.
+  spec has_update = @outbox.next_frame_size() is not none
+  spec has_recovery = @recovery.next_frame_size() is not none
+
+  claim (result is none) == not (has_update or has_recovery)
+  claim if result is some((is_recovery, _)) {
+    is_recovery == if has_update and has_recovery { not @is_recovery_frame } else { has_recovery }
+  }
+
+  own = @outbox.next_frame_size()
+  if @recovery.next_frame_size() is some(size) and (own is none or not @is_recovery_frame) {
+    return (true, size)
+  }
+
+  (false, try own)
 }
 
 // Runs the buffer for a tick in which the node doesn't speak.
@@ -356,61 +393,37 @@ inline fn pass_word(edit buffer: InsertionBuffer, edit words: [Word], at: Size) 
   }
 }
 
-// A purge shows which live node last passed it on, and the nodes since that one are dead. If none
-// has yet, this node will find out when the purge comes back to it.
-fn Node.count_dead_before(edit self, purge: Route) {
-  if purge.reached == 0 { return }
-  neighbor = u8((Int(purge.origin) + purge.reached) % @ring_size)
-  @dead_before = (Int(links_between(neighbor, @id, @ring_size)) - 1).floor_mod(@ring_size)
-}
-
-// A dead node's last update may have reached only some of the others. The first live node after it
-// got everything that any of them did, so that one sends its copy of the region around.
-fn Node.load_outbox(edit self) {
+fn Node.load_update(edit self) {
   require @outbox.is_empty()
 
-  claim if @outbox.update.first() is some(owner) { @mirror.describes(@outbox.update, owner) }
-
-  // An update of its own has all the unsent changes. Otherwise they're still to be sent.
+  // The update has all the unsent changes.
+  claim @mirror.describes(@outbox.update, @id)
   claim every held: List<u8> {
-    if (old self).can_update(held) {
-      if @outbox.update.first() == @id {
-        turns_into(@outbox.update, held, @mirror.region(@id))
-      } else {
-        @can_update(held)
-      }
-    }
+    if (old self).can_update(held) { turns_into(@outbox.update, held, @mirror.region(@id)) }
   }
 
-  // No dead region is skipped unless it was never published, and they all go before its own update.
-  claim old @regions_inherited <= @regions_inherited
-  claim every back in old @regions_inherited + 1..=@regions_inherited {
-    owner = (@id - back).floor_mod(@ring_size)
-    @mirror.versions[owner] <= 0 or @outbox.update.first() == u8(owner)
-  }
+  @outbox.load((edit update) => @mirror.encode_changes(@id, edit @unsent, edit update))
+}
 
-  claim if @regions_inherited < @dead_before {
-    @outbox.update.first() is some(owner) and owner != @id
+fn Node.load_copy(edit self) {
+  require @recovery.is_empty()
+
+  // No dead region is skipped unless it was never published, or has been sent already.
+  claim @recovery.update.is_empty() == (old @heir).has_copied_all(@mirror.versions)
+  claim @heir.wards == old @heir.wards and every owner, version in old @heir.copied {
+    @heir.copied[owner] == version or @recovery.update.first() == u8(owner)
   }
 
   // A dead node's region goes whole, since the survivors may have any versions of it.
-  claim if @outbox.update.first() is some(owner) and owner != @id {
-    every held: List<u8> {
+  claim if @recovery.update.first() is some(owner) {
+    @heir.wards.has(owner) and @mirror.describes(@recovery.update, owner) and every held: List<u8> {
       if held.size == @mirror.region(owner).size {
-        turns_into(@outbox.update, held, @mirror.region(owner))
+        turns_into(@recovery.update, held, @mirror.region(owner))
       }
     }
   }
 
-  while @regions_inherited < @dead_before {
-    @regions_inherited += 1
-    owner = u8((@id - @regions_inherited).floor_mod(@ring_size))
-    if @mirror.versions[owner] > 0 {
-      @outbox.load((edit update) => @mirror.encode_region(owner, edit update))
-      return
-    }
-  }
-
-  if @unsent.is_empty() { return }
-  @outbox.load((edit update) => @mirror.encode_changes(@id, edit @unsent, edit update))
+  owner = @heir.next_copy(@mirror.versions) else return
+  @heir.begin_copy(owner, @mirror.versions[owner])
+  @recovery.load((edit update) => @mirror.encode_region(owner, edit update), :region_copy)
 }

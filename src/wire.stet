@@ -18,8 +18,21 @@ pub type FrameSize = Int where 2 <= it <= max_frame_words
 pub type Word = idle | head(Head) | data(u64) | purge(Route)
 
 // A head fits in 64 bits, like any other word. An update takes one or more frames, and `serial`
-// counts all the frames of a sender, so that a receiver can tell when it has missed one.
-pub data Head { serial: u32, route: Route, data_words: u8, is_first: Bool, is_last: Bool }
+// counts all the frames of a stream, so that a receiver can tell when it has missed one.
+pub data Head {
+  serial: u32,
+  route: Route,
+  kind: Kind = :update,
+  data_words: u8,
+  is_first: Bool,
+  is_last: Bool,
+}
+
+// An update is of its sender's own region, and a copy is of a dead node's.
+pub type Kind = update | region_copy
+
+// Each sender has two streams of frames, so that its own updates never wait for a copy to finish.
+pub fn stream_of(sender: u8, kind: Kind) -> Size { 2 * Int(sender) + Int(kind is not :update) }
 
 // Where something set out from, and how many links from there it was last passed on.
 pub data Route { origin: u8, reached: u8 = 0 }

@@ -19,6 +19,9 @@ type Trial {
   // When the live nodes' deadlines count from, and when the survivors have to agree on the dead.
   recovered_at: Int = 0,
   agreed_at: Int = 0,
+
+  // When the deadlines that hold even during a recovery count from.
+  purged_at: Int = 0,
 }
 
 fn Trial.new(sizes: [Int], options: Options) -> Trial {
@@ -59,6 +62,7 @@ fn Trial.kill(edit self, node: Int) {
   @ring.kill(node)
   @live.retain(other => other != node)
   @agreed_at = @ring.now + @ring.recovery_bound()
+  @purged_at = @ring.now + 2 * @lap_of_links
 
   // Live nodes are held to an earlier start than the ring promises, since the time that it allows
   // for an heir's own update would hide a starved node.
@@ -82,6 +86,7 @@ fn Trial.tick(edit self) {
 
       if @live.has(owner) and region.updates.get(version + 1) is some(missing) {
         expect @ring.now < max(missing.published_at, @recovered_at) + @ring.delay_bound(owner)
+        expect @ring.now < max(missing.published_at, @purged_at) + 2 * @ring.delay_bound(owner)
       }
 
       if not @live.has(owner) and @ring.now >= @agreed_at {
