@@ -213,7 +213,7 @@ pub fn Mirror.apply(edit self, update: [u8]) {
   }
 
   owner = update[0]
-  version = Int(update.load_le64(0) >> 8)
+  version = read_version(update)
   if version <= @versions[owner] { return }
 
   Span { start, end } = @regions[owner]
@@ -238,6 +238,29 @@ pub fn Mirror.apply(edit self, update: [u8]) {
   @versions[owner] = version
 }
 
+pub fn read_version(update: [u8]) -> Int {
+  require update.size >= update_header_size
+
+  claim result == version_of(update)
+
+  Int(update.load_le64(0) >> 8)
+}
+
+// Whether an update's first range is all of its region.
+pub fn Mirror.is_whole(self, update: [u8]) -> Bool {
+  require @is_well_formed(update)
+
+  // Nothing is left of the copy that it's applied to.
+  claim if result {
+    every offset in 0..@region(update[0]).size {
+      byte_in_ranges(update[update_header_size..], offset) is not none
+    }
+  }
+
+  update.size >= update_header_size + range_header_size
+    and update.load_le32(update_header_size + 4) == @regions[update[0]].size()
+}
+
 pub spec fn version_of(update: [u8]) -> Int {
   require update.size >= update_header_size
 
@@ -252,7 +275,7 @@ pub spec fn turns_into(update: [u8], before: [u8], after: [u8]) -> Bool {
 }
 
 // Whether an update names a region, and each of its ranges is complete and inside that region.
-fn Mirror.is_well_formed(self, update: [u8]) -> Bool {
+pub fn Mirror.is_well_formed(self, update: [u8]) -> Bool {
   claim result
     == (update.size >= update_header_size
       and update[0] < @regions.size
