@@ -55,7 +55,13 @@ const max_transfer_ticks = 1 << 54
 
 type TransferTicks = Int where 0 <= it <= max_transfer_ticks
 
-pub type Refusal = no_such_node(Int) | dead(Int) | outside_region(Int)
+pub type Refusal =
+  | no_such_node(Int)
+  | dead(Int)
+  | outside_region(Int)
+  | still_joining(Int)
+  | alive(Int)
+  | no_live_node
 
 Refusal is Shown {
   fn text(self) -> Text {
@@ -63,6 +69,9 @@ Refusal is Shown {
       :no_such_node(node) => "the ring has no node {node}"
       :dead(node) => "node {node} is dead"
       :outside_region(node) => "node {node} can only write inside its own region"
+      :still_joining(node) => "node {node} is still joining"
+      :alive(node) => "node {node} is alive"
+      :no_live_node => "no node is alive to learn from"
     }
   }
 }
@@ -73,8 +82,9 @@ pub type Ring {
 
   // The `transfer_bound` of each region.
   transfer_bounds: List<TransferTicks>,
+  asking_bound: TransferTicks,
 
-  // A node that has died is none.
+  // A node is none while it's dead.
   nodes: List<Node?>,
 
   // The words on all the links. A word stays in its slot, and the nodes move past it: see `slot`.
@@ -86,12 +96,14 @@ pub type Ring {
   // The ticks that have passed.
   pub readonly now: Int = 0,
 
-  // Whether everything that was published has been delivered, and no frame is left on the ring.
+  // Whether everything that was published has been delivered, no frame is left on the ring, and no
+  // node is joining.
   pub readonly is_quiet: Bool = true,
 }
   claim @regions.size == @transfer_bounds.size == @nodes.size and @nodes.size <= max_nodes
 
   // The nodes agree on who owns which addresses.
+  claim are_laid_out(@regions, @regions.last()?.end else 0)
   claim every id, node in @nodes {
     if node is some(live) { live.id == id and live.mirror.regions == @regions }
   }
@@ -103,8 +115,8 @@ pub type Ring {
     }
   }
 
-// No node has died or come back, and all that any has done is to get newer versions of the others'
-// regions.
+// No node has died or been restarted, and all that a live one has done is to get newer versions of
+// the others' regions.
 spec fn Ring.has_only_delivered(self, earlier: Ring) -> Bool {
   @nodes.size == earlier.nodes.size and every id, node in earlier.nodes {
     if node is some(was) {
@@ -158,7 +170,14 @@ pub fn Ring.new(region_sizes: [Int], options: Options = Options {}) -> Ring fail
   nodes =
     List.filled_by(regions.size, id => some(Node.new(u8(id), regions, frame_size, buffer_words)))
   links = List.filled(regions.size * link_delay, Word.idle)
-  Ring { options, regions, transfer_bounds, nodes, links }
+  Ring {
+    options,
+    regions,
+    transfer_bounds,
+    asking_bound: asking_bound(regions.size, options),
+    nodes,
+    links,
+  }
 }
 
 pub fn Ring.node_count(self) -> Size { @nodes.size }
@@ -172,7 +191,18 @@ pub fn Ring.region(self, node: Int) -> Span fails Refusal {
 }
 
 pub fn Ring.is_alive(self, node: Int) -> Bool {
-  0 <= node < @nodes.size and @nodes[node] is not none
+  @nodes.get(node) is some(some(found)) and not found.is_joining()
+}
+
+// Whether the node has been restarted, and is still catching up.
+pub fn Ring.is_joining(self, node: Int) -> Bool {
+  @nodes.get(node) is some(some(found)) and found.is_joining()
+}
+
+fn Ring.has_live_node(self) -> Bool {
+  claim result == any node in 0..@nodes.size { @is_alive(node) }
+
+  @nodes.any(node => node is some(found) and not found.is_joining())
 }
 
 // Writes to the node's own region, at an address in the whole array. Nobody can read the bytes
@@ -261,27 +291,75 @@ pub fn Ring.version(self, reader: Int, owner: Int) -> Int fails Refusal {
 
 pub fn Ring.traffic(self, node: Int) -> Traffic fails Refusal { @live_node(node).traffic }
 
-// Stops a node for good, even in the middle of a frame, and bypasses it. What was in its buffer is
-// lost, and the senders send it again. Its region stays as the latest update that a survivor got.
+// Stops a live or joining node, even in the middle of a frame, and bypasses it. What was in its
+// buffer is lost, and the senders send it again. Its region stays as the latest update that a
+// survivor got. If it was the last live node, those that are joining die with it.
 pub fn Ring.kill(edit self, node: Int) fails Refusal {
-  claim succeeds == (old self).is_alive(node)
-  claim if fails { identical(self, old self) }
-  claim not @is_alive(node) and @has_only_changed(node, old self)
+  spec has_survivor = any other in 0..(old @nodes).size {
+    other != node and (old self).is_alive(other)
+  }
 
-  _ = @live_node(node)
+  claim succeeds == ((old self).is_alive(node) or (old self).is_joining(node))
+  claim if fails { identical(self, old self) }
+  claim not @is_alive(node) and not @is_joining(node)
+  claim if has_survivor { @has_only_changed(node, old self) }
+  claim if succeeds and not has_survivor { @is_quiet and @nodes.all(other => other is none) }
+
+  if not @is_joining(node) { _ = @live_node(node) }
+  @is_quiet = false
   @nodes[node] = none
-  @is_quiet = @nodes.all(other => other is none)
-  if @is_quiet {
-    @links.fill(:idle)  // Nothing is left to drive the links.
-  } else {
+  if @has_live_node() {
     // The word that arrives as the switch closes is lost too.
     @links[@slot(node, @now)] = :purge(Route { origin: u8(node) })
+  } else {
+    // Nothing is left to learn from, or to drive the links.
+    for edit other in @nodes { other = none }
+    @links.fill(:idle)
+    @is_quiet = true
   }
 }
 
+// Starts a dead node again, remembering nothing. It's joining until the others have sent it every
+// region, and its own then continues from the latest update that a survivor got.
+pub fn Ring.restart(edit self, node: Int) fails Refusal {
+  claim if not (0 <= node < @nodes.size) {
+    fails :no_such_node(_)
+  } else if (old self).is_alive(node) {
+    fails :alive(_)
+  } else if (old self).is_joining(node) {
+    fails :still_joining(_)
+  } else if not (old self).has_live_node() {
+    fails :no_live_node
+  } else {
+    succeeds
+  }
+
+  claim if fails { identical(self, old self) }
+  claim if succeeds { @is_joining(node) and not @is_alive(node) and not @is_quiet }
+
+  // It disturbs no other node and no word on the ring, and is handed nothing.
+  claim @has_only_changed(node, old self) and @links == old @links
+  claim if succeeds {
+    @nodes[node] is some(fresh)
+      and fresh.traffic == (Traffic {})
+      and fresh.mirror.versions.all(version => version == 0)
+      and fresh.mirror.bytes.all(byte => byte == 0)
+  }
+
+  if not (0 <= node < @nodes.size) { fail :no_such_node(node) }
+  if @is_alive(node) { fail :alive(node) }
+  if @is_joining(node) { fail :still_joining(node) }
+  if not @has_live_node() { fail :no_live_node }
+
+  Options { frame_words, buffer_words, .. } = @options
+  @is_quiet = false
+  @nodes[node] = Node.restarted(u8(node), @regions, frame_words, buffer_words, @links.size)
+}
+
 // The most ticks that an update of this node's can take to reach every live node, whatever the
-// others send. After a death, count from the end of `recovery_bound` if that's later. Until then
-// it takes at most twice this, from the publish or from two laps of the links after the death.
+// others send. After a death or a restart, count from the end of `recovery_bound` if that's later.
+// Until then it takes at most twice this, from the publish or from two laps of the links after the
+// latest death. For a reader that has come back, count from no earlier than when it became alive.
 pub fn Ring.delay_bound(self, owner: Int) -> Int fails Refusal {
   claim never panics
 
@@ -289,33 +367,54 @@ pub fn Ring.delay_bound(self, owner: Int) -> Int fails Refusal {
   2 * (@transfer_bounds.get(owner) else fail :no_such_node(owner))
 }
 
-// The most ticks from the latest death until the survivors agree on every dead node's region.
-// That's time for the purge to go around, and for the dead regions to be sent again.
+// The most ticks from the latest death or restart until the live nodes agree on every dead node's
+// region, and every joining node is alive. Ask for it just after that event.
 pub fn Ring.recovery_bound(self) -> Int {
   claim never panics
 
-  var resending = 0, has_heir = false
+  var resending = 0, longest = 0, has_heir = false, has_joiner = false
   for node, ticks in @transfer_bounds {
     invariant 0 <= resending <= (node - Int(has_heir)) * max_transfer_ticks
+    invariant 0 <= longest <= max_transfer_ticks
 
     if @is_alive(node) { has_heir = true } else { resending += ticks }
+    if @is_joining(node) { has_joiner = true }
+    if @nodes[node] is not none { longest = max(longest, ticks) }
   }
 
-  // Each frame of a dead region may have to wait for one of its heir's own.
-  2 * @links.size + if has_heir { 2 * resending } else { resending }
+  // A purge takes up to two laps. Then the heirs send the regions of those that aren't alive, and
+  // each frame may have to wait for one of the heir's own.
+  purging = 2 * @links.size
+  copying = if has_heir { 2 * resending } else { resending }
+  if not has_joiner { return purging + copying }
+
+  // A joining node waits one more lap, and then asks. The heirs begin again, and meanwhile each
+  // owner sends its whole region, which takes at most twice its delay bound.
+  purging + @links.size + @asking_bound + max(copying, 4 * longest)
 }
 
 // The most ticks that it takes to send a region and get it back, or none if that's too many.
 fn transfer_bound(region_size: Size, node_count: Size, options: Options) -> TransferTicks? {
+  frames = max_update_words(region_size).ceil_div(options.frame_words - 1)
+  TransferTicks.of(try frames.checked_mul(frame_bound(node_count, options)))
+}
+
+// The most ticks for a roll call and a request to go around, and for an heir to end a frame of a
+// copy that it has to begin again.
+fn asking_bound(node_count: Size, options: Options) -> TransferTicks {
+  (node_count.ceil_div(options.frame_words - 1) + 2) * frame_bound(node_count, options)
+}
+
+// The most ticks that each frame adds to the time to send something and get it back.
+fn frame_bound(node_count: Size, options: Options) -> Int {
   Options { link_delay, frame_words, buffer_words } = options
-  frames = max_update_words(region_size).ceil_div(frame_words - 1)
 
   // At each node a word waits for at most the words ahead of it, and one of that node's frames.
   lap = node_count * (link_delay + buffer_words + frame_words)
 
   // A node's buffer never holds more words than the node has on the ring, so it's empty a lap after
   // the node last spoke. The node then lets one passing frame finish, and sends its own.
-  TransferTicks.of(try frames.checked_mul(lap + 2 * frame_words))
+  lap + 2 * frame_words
 }
 
 // Lets time pass. Once the ring is quiet, the rest of the ticks cost nothing.
@@ -383,8 +482,8 @@ fn Ring.run_node(edit self, id: Size, first_tick: Int, ticks: Size) {
   first = @slot(id, first_tick)
   edit node = @nodes[id] else return
   before_wrap = min(ticks, @links.size - first)
-  node.run(edit @links[first..first + before_wrap])
-  node.run(edit @links[..ticks - before_wrap])
+  node.run_or_wait(edit @links[first..first + before_wrap])
+  node.run_or_wait(edit @links[..ticks - before_wrap])
 }
 
 // The slot that a node reads and then writes in a tick. The next node gets to it a link's delay
@@ -395,5 +494,6 @@ fn Ring.slot(self, node: Int, tick: Int) -> Size {
 
 fn Ring.live_node(self, node: Int) -> edit Node fails Refusal {
   if not (0 <= node < @nodes.size) { fail :no_such_node(node) }
+  if @is_joining(node) { fail :still_joining(node) }
   @nodes[node] else fail :dead(node)
 }

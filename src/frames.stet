@@ -93,6 +93,16 @@ pub fn Inbox.begin_frame(edit self, head: Head) {
   assembly.next_serial = none
 }
 
+// Gives up on the sender's unfinished update.
+pub fn Inbox.forget_update(edit self, sender: u8) {
+  @assemblies[stream_of(sender, :update)].next_serial = none
+}
+
+// What was last handed over from this head's stream, if no other frame of it has begun since.
+pub fn Inbox.last_message(self, head: Head) -> [u8] {
+  @assemblies[stream_of(head.route.origin, head.kind)].bytes
+}
+
 // Says that something other than data has arrived, so any frame that was arriving is cut short.
 pub fn Inbox.end_frame(edit self) { @head = none }
 

@@ -1,11 +1,11 @@
-// Which regions a node has to send around for the dead nodes just before it.
+// Which regions a node has to send around for the dead or joining nodes just before it.
 //
 // A dead node's last update may have reached only some of the others. The first live node after it
 // got everything that any of them did, so that one sends its copy of the region.
 import ./wire { RingSize, Route, links_between }
 
 pub type Heir {
-  // The dead nodes that this one answers for, nearest first.
+  // The nodes that this one answers for, nearest first.
   pub readonly wards: List<u8> = [],
 
   // The version of each region that this node has sent around, or is sending.
@@ -14,8 +14,8 @@ pub type Heir {
 
 pub fn Heir.new(ring_size: RingSize) -> Heir { Heir { copied: List.filled(ring_size, 0) } }
 
-// A purge shows which live node last passed it on, and the nodes since that one are dead. If none
-// has yet, this node will find out when the purge comes back to it.
+// A purge shows which live node last passed it on, and the nodes since that one aren't alive. If
+// none has yet, this node will find out when the purge comes back to it.
 pub fn Heir.learn_wards(edit self, purge: Route, id: u8, ring_size: RingSize) {
   @wards.clear()
   if purge.reached == 0 { return }
@@ -43,3 +43,12 @@ pub spec fn Heir.has_copied_all(self, versions: [Int]) -> Bool {
 pub fn Heir.begin_copy(edit self, owner: u8, version: Int) { @copied[owner] = version }
 
 pub fn Heir.forget_copy(edit self, owner: u8) { @copied[owner] = 0 }
+
+pub fn Heir.forget_copies(edit self) { @copied.fill(0) }
+
+// Says that a ward is alive again. This node goes on answering for the others, even those before
+// that one, until the next purge shows each node who its wards are.
+pub fn Heir.release(edit self, ward: u8) {
+  @wards.retain(other => other != ward)
+  @forget_copy(ward)
+}

@@ -7,6 +7,10 @@ import ./mirror { Mirror, read_version, turns_into, version_of }
 import ./wire { RingSize, Word, word_size }
 
 pub type Join {
+  // The ticks in a lap of the links, and how many more the node stays bypassed for.
+  pub readonly lap: Size,
+  pub readonly ticks_to_wait: Size,
+
   // The newest version of each region that the node has heard of.
   pub readonly newest: List<Int>,
 
@@ -14,7 +18,16 @@ pub type Join {
   pub readonly has_answers: Bool = false,
 }
 
-pub fn Join.new(ring_size: RingSize) -> Join { Join { newest: List.filled(ring_size, 0) } }
+pub fn Join.new(ring_size: RingSize, lap: Size) -> Join {
+  Join { lap, ticks_to_wait: lap, newest: List.filled(ring_size, 0) }
+}
+
+// Returns how many of the next ticks the node spends bypassed.
+pub fn Join.wait(edit self, ticks: Size) -> Size {
+  waited = min(ticks, @ticks_to_wait)
+  @ticks_to_wait -= waited
+  waited
+}
 
 pub fn write_roll_call(ring_size: RingSize, edit message: List<u8>) {
   for owner in 0..ring_size { message.put_le64(u64(owner)) }

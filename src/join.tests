@@ -34,7 +34,7 @@ fn Join.call_roll(edit self, nodes: [List<Int>]) {
 }
 
 test "a roll call finds the newest version of each region, whoever has it" {
-  var join = Join.new(4)
+  var join = Join.new(4, 0)
   expect not join.is_caught_up([9; 4])
   join.call_roll([[1, 256, 0, 3], [2, 255, 0, 1 << 55], [0, 1, 0, 4]])
   expect join.newest == [2, 256, 0, 1 << 55]
@@ -42,7 +42,7 @@ test "a roll call finds the newest version of each region, whoever has it" {
 }
 
 test "changes are only applied to a copy that has missed nothing" {
-  var owner = new_mirror(), mirror = new_mirror(), join = Join.new(2)
+  var owner = new_mirror(), mirror = new_mirror(), join = Join.new(2, 0)
   _ = owner.change(0, 1)
   stale = owner.whole()
 
@@ -62,7 +62,7 @@ test "changes are only applied to a copy that has missed nothing" {
 }
 
 test "a region that was never published needs no copy" {
-  var owner = new_mirror(), mirror = new_mirror(), join = Join.new(2)
+  var owner = new_mirror(), mirror = new_mirror(), join = Join.new(2, 0)
   join.call_roll([owner.versions])
   expect join.is_caught_up(mirror.versions)
   join.receive(owner.change(each(0, 39), 1), edit mirror)

@@ -1,9 +1,12 @@
 // One computer and its ring adapter. It knows of the others only by the words that reach it.
+part rejoin
+
 import ./changes { Changes, Span }
 import ./frames { Inbox, Outbox }
 import ./heir { Heir }
 import ./insertion { InsertionBuffer }
-import ./mirror { Mirror, are_laid_out, marks_differences, turns_into }
+import ./join { Join, answer_roll_call, write_roll_call }
+import ./mirror { Mirror, are_laid_out, marks_differences, read_version, turns_into }
 import ./routes {
   count_on, gain, gain_of_one, gain_of_unrouted, onward_route, route_of, same_routes,
 }
@@ -24,12 +27,15 @@ pub type Node {
   // What has been published since the outbox was last loaded.
   unsent: Changes,
 
+  // This is none once the node is alive.
+  pub readonly join: Join? = none,
+
   heir: Heir,
   inbox: Inbox,
   buffer: InsertionBuffer,
 
-  // The first is for the node's own updates, and the second is for dead nodes' regions. Their
-  // frames take turns.
+  // The first is for the node's own updates, and the second is for every other kind of message.
+  // Their frames take turns.
   outbox: Outbox,
   recovery: Outbox,
 
@@ -64,18 +70,24 @@ pub fn Node.new(id: u8, regions: [Span], frame_size: FrameSize, buffer_size: Siz
   }
 }
 
-// All that running may do to what a node holds, which is to bring it newer versions of the others'
-// regions.
+// All that running may do to what a live node holds, which is to bring it newer versions of the
+// others' regions.
 pub spec fn Node.has_only_received(self, earlier: Node) -> Bool {
   @id == earlier.id
-    and @mirror.follows(earlier.mirror)
-    and @mirror.versions[@id] == earlier.mirror.versions[@id]
-    and @draft == earlier.draft
+    and @mirror.regions == earlier.mirror.regions
+    and if earlier.join is none {
+      @join is none
+        and @mirror.follows(earlier.mirror)
+        and @mirror.versions[@id] == earlier.mirror.versions[@id]
+        and @draft == earlier.draft
+    }
 }
 
-// The node has sent all that it published and had it back, and holds nothing of another's.
+// The node is alive, has sent all that it published and had it back, and holds nothing of
+// another's.
 pub spec fn Node.has_nothing_left(self) -> Bool {
-  @outbox.update.is_empty()
+  @join is none
+    and @outbox.update.is_empty()
     and @buffer.waiting().is_empty()
     and @recovery.update.is_empty()
     and @heir.has_copied_all(@mirror.versions)
@@ -139,7 +151,11 @@ pub fn Node.publish(edit self) {
 pub fn Node.is_idle(self) -> Bool {
   claim if result { @has_nothing_left() }
 
-  @outbox.is_empty() and @unsent.is_empty() and @buffer.size == 0 and not @is_copying()
+  not @is_joining()
+    and @outbox.is_empty()
+    and @unsent.is_empty()
+    and @buffer.size == 0
+    and not @is_copying()
 }
 
 // Whether a dead node's region is still to be sent, or still on its way around.
@@ -149,9 +165,9 @@ pub fn Node.is_copying(self) -> Bool {
 
 // Runs for one tick for each word, and replaces the word that arrives with the one that goes out.
 //
-// It's faster to receive many words and then transmit in their place than to alternate. Only two
-// arrivals affect the transmitter, so it catches up before each: a purge, and the end of an update
-// of its own.
+// It's faster to receive many words and then transmit in their place than to alternate. Few
+// arrivals affect the transmitter, so it catches up before each: a purge, a ward's update, and the
+// end of a message that `end_message` acts on.
 pub fn Node.run(edit self, edit words: [Word]) {
   claim @has_only_received(old self)
 
@@ -190,25 +206,27 @@ pub fn Node.run(edit self, edit words: [Word]) {
         proof gain_of_unrouted(old words, from, at, @id, @ring_size)
       }
       :head(head) => {
+        if head.kind is :update and @heir.wards.has(head.route.origin) {
+          @transmit_between(edit words, transmitted, at)
+          transmitted = at
+          @heir.release(head.route.origin)
+        }
+
         words[at] = @receive_head(head)
         proof gain_of_one(old words, at, @id, @ring_size)
         at += 1
       }
       :data(_) => {
         spec before = words
-        (count, returned) = @receive_data(edit words[at..])
+        (count, ended) = @receive_data(edit words[at..])
         at += count
         prove every i in 0..words.size { route_of(words[i]) == route_of(before[i]) }
         proof same_routes(words, before)
         proof gain_of_unrouted(old words, from, at, @id, @ring_size)
-        if returned is some(head) {
+        if ended is some(head) {
           @transmit_between(edit words, transmitted, at - 1)
           transmitted = at - 1
-          if head.kind is :update {
-            @outbox.confirm(head.serial)
-          } else {
-            @recovery.confirm(head.serial)
-          }
+          @end_message(head)
         }
       }
       :purge(route) => {
@@ -230,6 +248,9 @@ fn Node.receive_head(edit self, head: Head) -> Word {
   claim route_of(result) == onward_route(:head(head), @id, @ring_size)
   claim @is_forwarding == (result is :head(_))
 
+  // A restarted node's serials begin again, so its frames mustn't be joined on to its earlier
+  // life's.
+  if head.kind is :roll_call { @inbox.forget_update(head.route.origin) }
   @inbox.begin_frame(head)
   onward = head.route.onward(@id, @ring_size)
   @is_forwarding = onward is not none
@@ -237,30 +258,68 @@ fn Node.receive_head(edit self, head: Head) -> Word {
 }
 
 // Takes the run of data that `words` begins with. Returns its length, and the head of its frame
-// if it ends an update that this node sent.
+// if it ends a message that `end_message` has to act on.
 fn Node.receive_data(edit self, edit words: [Word]) -> (Size, Head?) {
   claim @has_only_received(old self)
   claim result.0 <= words.size and words[result.0..] == (old words)[result.0..]
+
+  // The data goes on as it came, unless it's a roll call's.
+  spec is_roll_call = old @inbox.head is some(head) and head.kind is :roll_call
+
   claim every at in 0..result.0 {
     (old words)[at] is :data(_)
-      and words[at] == if @is_forwarding { (old words)[at] } else { :idle }
+      and if not @is_forwarding {
+        words[at] is :idle
+      } else if is_roll_call {
+        words[at] is :data(_)
+      } else {
+        words[at] == (old words)[at]
+      }
   }
 
-  var returned: Head? = none
-  count = @inbox.receive_data(words, (update, head) => {
-    if head.route.origin == @id {
-      returned = head
+  arriving = @inbox.head?.kind
+  var ended: Head? = none
+  count = @inbox.receive_data(words, (message, head) => {
+    is_own = head.route.origin == @id
+    if is_own or head.kind is :request or @join is not none { ended = head }
+    if is_own or head.kind is :roll_call | :request { return }
+    if edit @join is some(join) {
+      join.receive(message, edit @mirror)
+      if message[0] == @id {
+        @draft.copy_from(@mirror.bytes[@mirror.regions[@id].start..@mirror.regions[@id].end])
+      }
     } else {
-      if update[0] == @id {
-        panic("another node sent the region of node {@id}, which is alive")
+      // An heir may still be sending a version that this node has come back with.
+      if message[0] == @id and read_version(message) > @mirror.versions[@id] {
+        panic("another node changed the region of node {@id}, which is alive")
       }
 
-      @mirror.apply(update)
+      @mirror.apply(message)
     }
   })
 
-  if not @is_forwarding { words[..count].fill(:idle) }
-  (count, returned)
+  if not @is_forwarding {
+    words[..count].fill(:idle)
+  } else if arriving == :roll_call {
+    answer_roll_call(edit words[..count], @mirror.versions)
+  }
+
+  (count, ended)
+}
+
+// Acts on a message that has arrived whole, and whose last frame had this head.
+fn Node.end_message(edit self, head: Head) {
+  claim @has_only_received(old self)
+
+  if head.route.origin != @id {
+    if head.kind is :request { @answer_request() }
+  } else if head.kind is :update {
+    @outbox.confirm(head.serial)
+  } else {
+    @recovery.confirm(head.serial)
+  }
+
+  @go_on_joining(head)
 }
 
 // Returns the purge to send on at once, or a gap if it has been all the way around.
@@ -303,8 +362,8 @@ fn Node.transmit(edit self, edit words: [Word]) {
   claim @passing(words) == (old self).passing(old words)
 
   if words.is_empty() { return }
-  if @outbox.is_empty() and not @unsent.is_empty() { @load_update() }
-  if @recovery.is_empty() { @load_copy() }
+  if @outbox.is_empty() and not @unsent.is_empty() and not @is_joining() { @load_update() }
+  @prepare_copy()
 
   var at = 0
   while at < words.size {
@@ -326,6 +385,7 @@ fn Node.transmit(edit self, edit words: [Word]) {
         word = source.next_data()
       }
 
+      if @is_recovery_frame { @prepare_copy() }
       @traffic.words += count
       at += count
     } else if @next_frame() is some((is_recovery, size)) {
@@ -403,6 +463,17 @@ fn Node.load_update(edit self) {
   }
 
   @outbox.load((edit update) => @mirror.encode_changes(@id, edit @unsent, edit update))
+}
+
+// Drops a copy that the heir has forgotten, as soon as its frame is over, and loads the next.
+fn Node.prepare_copy(edit self) {
+  if @recovery.update.first() is some(owner) {
+    is_forgotten = @recovery.kind is :region_copy and @heir.copied[owner] == 0
+    if not is_forgotten or (@is_recovery_frame and @buffer.is_speaking()) { return }
+    @recovery.clear()
+  }
+
+  @load_copy()
 }
 
 fn Node.load_copy(edit self) {

@@ -28,8 +28,9 @@ pub data Head {
   is_last: Bool,
 }
 
-// An update is of its sender's own region, and a copy is of a dead node's.
-pub type Kind = update | region_copy
+// An update is of its sender's own region, and a copy is of a dead or joining node's. A joining
+// node sends a roll call and then a request, as rejoin.stet describes.
+pub type Kind = update | region_copy | roll_call | request
 
 // Each sender has two streams of frames, so that its own updates never wait for a copy to finish.
 pub fn stream_of(sender: u8, kind: Kind) -> Size { 2 * Int(sender) + Int(kind is not :update) }

@@ -1,0 +1,188 @@
+// Nodes that die and come back.
+import mirrorring { Ring, Traffic }
+import random
+
+fn Ring.put(edit self, node: Int, bytes: [u8]) -> ignorable Int {
+  @write(node, @region(node).start, bytes)
+  @publish(node)
+}
+
+fn Ring.reboot(edit self, node: Int) {
+  @kill(node)
+  @restart(node)
+}
+
+fn Ring.versions(self, reader: Int) -> List<Int> {
+  List.filled_by(@node_count(), owner => @version(reader, owner))
+}
+
+test "a restarted node is joining until it has caught up with what it missed" {
+  var ring = Ring.new([8, 4, 0])
+  ring.put(0, [1, 2, 3, 4, 5, 6, 7, 8])
+  ring.put(1, [9; 4])
+  ring.settle()
+  ring.kill(2)
+  ring.put(0, [50])
+  ring.settle()
+  ring.restart(2)
+  expect ring.is_joining(2) and not ring.is_alive(2) and not ring.is_quiet
+  expect ring.memory(2) fails :still_joining(2)
+
+  ring.settle()
+  expect ring.is_alive(2) and not ring.is_joining(2)
+  expect ring.memory(2) == [50, 2, 3, 4, 5, 6, 7, 8, 9, 9, 9, 9] and ring.versions(2) == [2, 1, 0]
+}
+
+test "a joining node can't be used, but can be killed" {
+  var ring = Ring.new([4, 4])
+  ring.reboot(1)
+  ring.run(each(0, 20))
+  expect ring.version(1, 0) fails :still_joining(1)
+  expect ring.write(1, each(0, 4), [1]) fails :still_joining(1)
+  expect ring.publish(1) fails :still_joining(1)
+  expect ring.traffic(1) fails :still_joining(1)
+  expect ring.version(0, 1) == 0 and not ring.is_joining(each(-1, 0, 2))
+
+  ring.kill(1)
+  ring.settle()
+  expect not ring.is_joining(1)
+  expect ring.memory(1) fails :dead(1)
+}
+
+test "a node's region continues from what the survivors received" {
+  var ring = Ring.new([8, 4, 0])
+  ring.put(1, [1; 4])
+  ring.settle()
+  ring.put(1, [2; 4])
+  ring.write(1, 8, [3])
+  ring.reboot(1)
+  ring.settle()
+  for reader in 0..3 {
+    expect ring.memory(reader)[8..] == [1; 4] and ring.version(reader, 1) == 1
+  }
+
+  expect ring.publish(1) == 1
+
+  ring.write(1, 11, [7])
+  expect ring.publish(1) == 2
+  ring.settle()
+  for reader in 0..3 { expect ring.memory(reader)[8..] == [1, 1, 1, 7] }
+}
+
+test "an update that one survivor has is kept, though its owner restarts as it dies" {
+  var ring = Ring.new([8, 0, 0, 0])
+  ring.put(0, [5; 8])
+  ring.run(8)
+  expect ring.version(1, 0) == 1 and ring.version(2, 0) == 0 and ring.version(3, 0) == 0
+  ring.reboot(0)
+  ring.settle()
+  for reader in 0..4 {
+    expect ring.memory(reader) == [5; 8] and ring.version(reader, 0) == 1
+  }
+}
+
+test "several nodes join together, and get a dead node's region too" {
+  var ring = Ring.new([4; 4])
+  for node in 0..4 { ring.put(node, [u8(node + 1); 4]) }
+  ring.settle()
+  for node in 1..4 { ring.kill(node) }
+  ring.restart(1)
+  ring.restart(3)
+  ring.run(5)
+  ring.reboot(3)
+  ring.run(ring.recovery_bound())
+  for reader in [0, 1, 3] {
+    expect ring.memory(reader) == [1, 1, 1, 1, 2, 2, 2, 2, 3, 3, 3, 3, 4, 4, 4, 4]
+    expect ring.versions(reader) == [1; 4]
+  }
+
+  expect ring.memory(2) fails :dead(2)
+}
+
+test "the vehicle and the platform stay on time while a large display dies and comes back" {
+  (vehicle, display, platform) = (0, 1, 2)
+  var ring = Ring.new([256, 1 << 20, 64, 0, 0]), rng = random.new(1)
+  picture = rng.bytes(1 << 20)
+  ring.put(display, picture)
+  ring.settle()
+  expect ring.delay_bound(platform) == 424
+
+  // Version v of each is published 100 * (v - 1) ticks after the death.
+  ring.kill(display)
+  var tick = 0, deadline = Int.max_value()
+  while not ring.is_alive(display) {
+    if tick == 50_000 {
+      ring.restart(display)
+      deadline = tick + ring.recovery_bound()
+    }
+
+    for (owner, size, limit) in [(vehicle, 256, 2584), (platform, 64, 888)] {
+      if tick % 100 == 0 { ring.put(owner, List.filled(size, u8(1 + tick / 100 % 255))) }
+      for reader in [0, 2, 3, 4] { expect tick < 100 * ring.version(reader, owner) + limit }
+    }
+
+    expect tick < deadline
+    ring.run(1)
+    tick += 1
+  }
+
+  expect ring.memory(display)[256..256 + (1 << 20)] == picture
+  expect ring.version(display, display) == 1
+}
+
+test "a restart is refused for the first reason that applies" {
+  var ring = Ring.new([4, 4])
+  expect ring.restart(2) fails :no_such_node(2)
+  expect ring.restart(-1) fails :no_such_node(-1)
+  expect ring.restart(0) fails :alive(0)
+  ring.reboot(1)
+  expect ring.restart(1) fails :still_joining(1)
+
+  // The joining node dies with the last live one.
+  ring.kill(0)
+  node = each(0, 1)
+  expect not ring.is_alive(node) and not ring.is_joining(node) and ring.is_quiet
+  expect ring.restart(node) fails :no_live_node
+  expect ring.restart(2) fails :no_such_node(2)
+}
+
+test "a node can come back any number of times, and then no longer counts as dead" {
+  var ring = Ring.new([8, 4, 0])
+  bound = ring.recovery_bound()
+  for _ in 0..300 {
+    ring.reboot(1)
+    ring.settle()
+    ring.put(1, (ring.memory(1).load_le32(8) + 1).le_bytes())
+    ring.settle()
+  }
+
+  for reader in 0..3 {
+    expect ring.memory(reader).load_le32(8) == 300 and ring.version(reader, 1) == 300
+  }
+
+  expect ring.recovery_bound() == bound
+}
+
+test "a node's traffic starts from zero, and what it learns counts in the senders'" {
+  var ring = Ring.new([800, 800, 800])
+  ring.put(0, [1; 800])
+  ring.put(1, [2; 800])
+  ring.settle()
+  ring.kill(1)
+  ring.settle()
+  ring.restart(1)
+  ring.settle()
+
+  // A whole region takes 102 words and 7 heads. Node 2 sent node 1's at the death and at the
+  // restart, and its own was never published.
+  expect ring.traffic(0) == Traffic { frames: 14, words: 218 }
+  expect ring.traffic(2) == Traffic { frames: 14, words: 218 }
+
+  // Node 1 has sent a roll call of three words, a request and an update with no changes.
+  expect ring.traffic(1) == Traffic { frames: 3, words: 8 }
+
+  // From then on, only changes are sent.
+  for node in 0..2 { ring.put(node, [9]) }
+  ring.settle()
+  expect ring.traffic(0).words == 218 + 4 and ring.traffic(1).words == 8 + 4
+}
