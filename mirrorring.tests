@@ -304,7 +304,7 @@ type PlainRing { nodes: List<Node?>, links: List<List<Word>> }
 fn PlainRing.tick(edit self) {
   for id in 0..@nodes.size {
     var words = [@links[id].remove(0)]
-    if edit @nodes[id] is some(node) { node.run(edit words) }
+    if edit @nodes[id] is some(node) { node.run_or_wait(edit words) }
     @links[(id + 1) % @links.size].push(words[0])
   }
 }
@@ -323,17 +323,22 @@ test "running a lap at a time is the same as moving one word at a time" (seed: u
 
   for _ in 0..30 {
     id = rng.below(count)
-    if id > 0 and ring.is_alive(id) and rng.chance(0.1) {
+    if id > 0 and plain.nodes[id] is not none and rng.chance(0.1) {
       ring.kill(id)
       plain.nodes[id] = none
       plain.links[id][0] = :purge(Route { origin: u8(id) })
-    } else if edit plain.nodes[id] is some(node) {
+    } else if ring.is_alive(id) and edit plain.nodes[id] is some(node) {
       offset = rng.below(100)
       bytes = rng.bytes(rng.below(101 - offset))
       ring.write(id, id * 100 + offset, bytes)
       ring.publish(id)
       node.write(offset, bytes)
       node.publish()
+    }
+
+    if plain.nodes[id] is none and rng.chance(0.5) {
+      ring.restart(id)
+      plain.nodes[id] = ring.nodes[id]
     }
 
     before = ring.now
@@ -367,6 +372,17 @@ test "a tick's work doesn't grow with the links, buffers or regions, whoever sen
   for victim in each(List<Int>(), [0], [2], [2, 0], [0, 2]) { ring.kill(victim) }
   while not ring.is_quiet { ring.run(1) }
   expect ring.version(1, 0) == Int(ring.memory(1)[0])
+}
+
+test "nor does a tick's work grow with them while a node joins" {
+  var ring = Ring.new([1_000_000, 0, 0], Options { link_delay: 30_000, buffer_words: 100_000 })
+  ring.fill_region(0, 1)
+  ring.settle()
+  node = each(0, 2)
+  ring.kill(node)
+  ring.restart(node)
+  while not ring.is_quiet { ring.run(1) }
+  expect ring.memory(node) == ring.memory(1)
 }
 
 test "a byte far into a region arrives at its own address" {

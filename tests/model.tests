@@ -7,11 +7,18 @@ data Update { bytes: List<u8>, published_at: Int }
 // `updates[v]` is version v of the region.
 data Region { start: Int, draft: List<u8>, updates: List<Update> }
 
+// `readable[node]` has the versions that a node could read at the restart, if it has stayed alive.
+data Joiner { node: Int, readable: Map<Int, List<Int>> }
+
 type Trial {
   ring: Ring,
   lap_of_links: Int,
   regions: List<Region>,
   live: List<Int>,
+  joining: List<Joiner> = [],
+
+  // When each node last became alive.
+  alive_since: List<Int>,
 
   // The last version that each reader was seen to have of each region.
   seen: List<List<Int>>,
@@ -39,6 +46,7 @@ fn Trial.new(sizes: [Int], options: Options) -> Trial {
     lap_of_links: sizes.size * options.link_delay,
     regions,
     live: List.filled_by(sizes.size, node => node),
+    alive_since: List.filled(sizes.size, 0),
     seen: List.filled(sizes.size, List.filled(sizes.size, 0)),
   }
 }
@@ -61,6 +69,8 @@ fn Trial.publish(edit self, node: Int) {
 fn Trial.kill(edit self, node: Int) {
   @ring.kill(node)
   @live.retain(other => other != node)
+  @joining.retain(joiner => joiner.node != node and not @live.is_empty())
+  for edit joiner in @joining { _ = joiner.readable.swap_remove(node) }
   @agreed_at = @ring.now + @ring.recovery_bound()
   @purged_at = @ring.now + 2 * @lap_of_links
 
@@ -72,10 +82,55 @@ fn Trial.kill(edit self, node: Int) {
   }
 
   expect @recovered_at <= @agreed_at
+  if not @joining.is_empty() { @recovered_at = @agreed_at }
+}
+
+fn Trial.restart(edit self, node: Int) {
+  @ring.restart(node)
+  @joining.push(Joiner { node, readable: Map.of(@live, other => (other, @versions(other))) })
+  @agreed_at = @ring.now + @ring.recovery_bound()
+  @recovered_at = @agreed_at
+}
+
+fn Trial.versions(self, reader: Int) -> List<Int> {
+  List.filled_by(@regions.size, owner => @ring.version(reader, owner))
+}
+
+fn Trial.is_joining(self, node: Int) -> Bool { @joining.any(joiner => joiner.node == node) }
+
+fn Trial.is_dead(self, node: Int) -> Bool { not @live.has(node) and not @is_joining(node) }
+
+// Checks and records a node that has just become alive.
+fn Trial.welcome(edit self, joiner: Joiner) {
+  node = joiner.node
+  versions = @versions(node)
+  for _, readable in joiner.readable {
+    for owner, version in readable { expect versions[owner] >= version }
+  }
+
+  // Its region goes on from the version that the survivors have, and the later ones are lost.
+  for other in @live { expect @ring.version(other, node) == versions[node] }
+  edit region = @regions[node]
+  region.updates.truncate(versions[node] + 1)
+  region.draft = region.updates[versions[node]].bytes
+
+  @seen[node] = versions
+  @alive_since[node] = @ring.now
+  @live.push(node)
+  @joining.retain(other => other.node != node)
 }
 
 fn Trial.tick(edit self) {
   @ring.run(1)
+  for joiner in copy @joining {
+    if @ring.is_alive(joiner.node) { @welcome(joiner) }
+  }
+
+  if not @joining.is_empty() { expect @ring.now < @agreed_at and not @ring.is_quiet }
+  for node in 0..@regions.size {
+    expect @ring.is_alive(node) == @live.has(node) and @ring.is_joining(node) == @is_joining(node)
+  }
+
   for reader in @live {
     memory = @ring.memory(reader)
     for owner, region in @regions {
@@ -85,8 +140,9 @@ fn Trial.tick(edit self) {
       @seen[reader][owner] = version
 
       if @live.has(owner) and region.updates.get(version + 1) is some(missing) {
-        expect @ring.now < max(missing.published_at, @recovered_at) + @ring.delay_bound(owner)
-        expect @ring.now < max(missing.published_at, @purged_at) + 2 * @ring.delay_bound(owner)
+        since = max(missing.published_at, @alive_since[reader])
+        expect @ring.now < max(since, @recovered_at) + @ring.delay_bound(owner)
+        expect @ring.now < max(since, @purged_at) + 2 * @ring.delay_bound(owner)
       }
 
       if not @live.has(owner) and @ring.now >= @agreed_at {
@@ -221,6 +277,79 @@ test "the survivors agree in time on an update that only some got, whatever the 
   for node in copy trial.live {
     trial.write(node, 0, rng.bytes(sizes[node]))
     trial.publish(node)
+  }
+
+  trial.finish()
+}
+
+// Has each live node write and publish, with this chance of each.
+fn Trial.work_at_random(edit self, load: F64, edit rng: random.Rng) {
+  for node in copy @live {
+    if rng.chance(load) { @write_at_random(node, edit rng) }
+    if rng.chance(load) { @publish(node) }
+  }
+}
+
+// Kills or restarts a node, or does both. The last live node is usually spared.
+fn Trial.disturb(edit self, edit rng: random.Rng) {
+  node = rng.below(@regions.size)
+  if not @is_dead(node) {
+    if @live == [node] and rng.chance(0.98) { return }
+    @kill(node)
+    if rng.chance(0.5) { return }
+  }
+
+  if not @live.is_empty() { @restart(node) }
+}
+
+test "readers see whole updates, in order and in time, as nodes die and come back" (seed: u32) {
+  var rng = random.new(seed)
+  var trial = random_trial(edit rng)
+  load = [0.01, 0.1, 0.9][rng.below(3)]
+
+  // The pauses range from none to enough for a node to come back, so that every stage of joining
+  // gets interrupted.
+  for _ in 0..1 + rng.below(12) {
+    for _ in 0..rng.below([2, 10, 60, 300][rng.below(4)]) {
+      trial.work_at_random(load, edit rng)
+      trial.tick()
+    }
+
+    trial.disturb(edit rng)
+  }
+
+  while not trial.joining.is_empty() {
+    trial.work_at_random(load, edit rng)
+    trial.tick()
+  }
+
+  trial.finish()
+}
+
+test "nodes that come back one after another all catch up, whatever the sizes" (seed: u32) {
+  var rng = random.new(seed)
+  count = 3 + rng.below(4)
+  sizes = List.filled_by(count, _ => rng.below(if rng.chance(0.3) { 600 } else { 9 }))
+  frame_words = 2 + rng.below(4)
+  options = Options { link_delay: 1 + rng.below(2), frame_words, buffer_words: frame_words }
+  var trial = Trial.new(sizes, options)
+  for node in 0..count {
+    if rng.chance(0.8) { trial.write(node, 0, List.filled(sizes[node], u8(1))) }
+    trial.publish(node)
+  }
+
+  trial.finish()
+  var victims = List.filled_by(count, node => node)
+  rng.shuffle(edit victims)
+  victims.truncate(1 + rng.below(count - 1))
+  for node in victims { trial.kill(node) }
+
+  // No death comes between the restarts, so nothing makes a joining node start again.
+  pace = [0.3, 0.03, 0.005][rng.below(3)]
+  while not victims.is_empty() or not trial.joining.is_empty() {
+    if rng.chance(pace) and victims.pop() is some(node) { trial.restart(node) }
+    trial.work_at_random(0.9, edit rng)
+    trial.tick()
   }
 
   trial.finish()
