@@ -1,6 +1,6 @@
 // A driving simulator on four computers. The vehicle model publishes the car's state at each step,
 // the motion platform answers with its tilt, and two displays read both. The left display dies
-// partway through, with the car's update inside it, and the others carry on.
+// partway through, with the car's update inside it, and comes back while the others carry on.
 import mirrorring { Ring }
 
 const vehicle = 0
@@ -35,6 +35,7 @@ fn step_platform(edit ring: Ring) {
 }
 
 fn view(ring: Ring, display: Int) -> Text {
+  if ring.is_joining(display) { return "joining" }
   if not ring.is_alive(display) { return "dead" }
   memory = ring.memory(display)
   position = memory.load_le32(position_cm)
@@ -46,12 +47,13 @@ fn main() {
   var ring = Ring.new(region_sizes)
   Console.print("the car's state reaches everyone within {ring.delay_bound(vehicle)} ticks")
 
-  for step in 1..=5 {
+  for step in 1..=6 {
     step_vehicle(edit ring)
     step_platform(edit ring)
     ring.run(6)
     if step == 3 { ring.kill(left_display) }
     ring.run(ticks_per_step - 6)
+    if step == 4 { ring.restart(left_display) }
     Console.print("step {step}: left {view(ring, left_display)}; right {view(ring, right_display)}")
   }
 }
