@@ -284,6 +284,7 @@ fn Node.receive_data(edit self, edit words: [Word]) -> (Size, Head?) {
     if is_own or head.kind is :request or @join is not none { ended = head }
     if is_own or head.kind is :roll_call | :request { return }
     if edit @join is some(join) {
+      // allow(slow-guard): It looks once at each range, as applying the update does.
       join.receive(message, edit @mirror)
       if message[0] == @id {
         @draft.copy_from(@mirror.bytes[@mirror.regions[@id].start..@mirror.regions[@id].end])

@@ -46,3 +46,49 @@ test "a node panics rather than let another change its region" {
   expect tasks.isolated(() => receive_own_region(2)) fails tasks.StopReport { reason: :panic, .. }
   expect receive_own_region(0) == 0
 }
+
+// Node 0 after a restart, on a ring whose lap is 12 ticks.
+fn restarted_node() -> Node { Node.restarted(0, lay_out([16, 0, 0]), 16, 16, 12) }
+
+// Returns what goes out while these words arrive.
+fn Node.output(edit self, arriving: [Word]) -> List<Word> {
+  var words = copy arriving
+  @run_or_wait(edit words)
+  words
+}
+
+test "a restarted node touches nothing until a whole lap has gone by without a purge" {
+  var node = restarted_node()
+  gaps = List.filled(each(0..12), Word.idle)
+  purge = Word.purge(Route { origin: each(0, 2) })
+  words = gaps + [purge] + frame_of_node_0() + [Word.idle; 7]
+  expect node.output(words) == words
+  expect node.output([Word.idle])[0] is :head(head) and head.kind is :roll_call
+}
+
+test "a roll call from before a death doesn't pass for the one after it" {
+  var node = restarted_node()
+  earlier = node.output([Word.idle; 16])[12..]
+  _ = node.output([Word.purge(Route { origin: 2 })])
+  later = node.output([Word.idle; 16])[12..]
+  expect node.output(earlier).all(word => word is :idle)
+  expect node.output(later).any(word => word is :head(head) and head.kind is :request)
+}
+
+// The two frames with which node 0, in a new life, fills its region with this byte.
+fn two_frames(byte: u8) -> List<Word> {
+  var node = Node.new(0, lay_out([16, 0, 0]), 4, 4)
+  node.write(0, [byte; 16])
+  node.publish()
+  node.output([Word.idle; 6])
+}
+
+test "a restarted node's frame isn't joined on to one from its earlier life" {
+  var reader = new_node(1), joiner = restarted_node()
+  _ = reader.output(two_frames(1)[..4])
+  _ = reader.output(joiner.output([Word.idle; 16]))
+  _ = reader.output(two_frames(2)[4..])
+  expect reader.mirror.bytes == [0; 16]
+  _ = reader.output(two_frames(2))
+  expect reader.mirror.bytes == [2; 16]
+}

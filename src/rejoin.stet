@@ -70,7 +70,7 @@ fn Node.begin_joining(edit self, lap: Size) {
 fn Node.join_again(edit self) {
   join = @join else return
   if join.ticks_to_wait == 0 {
-    @draft.fill(0)
+    @draft = List.filled(@draft.size, u8(0))
     @mirror = Mirror.new(@mirror.regions)
     @unsent.clear()
     @inbox = Inbox.new(@ring_size)

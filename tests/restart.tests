@@ -1,5 +1,5 @@
 // Nodes that die and come back.
-import mirrorring { Ring, Traffic }
+import mirrorring { Options, Ring, Traffic }
 import random
 
 fn Ring.put(edit self, node: Int, bytes: [u8]) -> ignorable Int {
@@ -185,4 +185,95 @@ test "a node's traffic starts from zero, and what it learns counts in the sender
   for node in 0..2 { ring.put(node, [9]) }
   ring.settle()
   expect ring.traffic(0).words == 218 + 4 and ring.traffic(1).words == 8 + 4
+}
+
+test "an update that only a joining node received is lost, and its version is used again" {
+  var ring = Ring.new([1, 0, 0, 0], Options { link_delay: 10 })
+  ring.reboot(1)
+  ring.run(90)
+
+  // Node 1 has just sent its roll call. It gets the frame, and node 2 dies as the head arrives.
+  ring.put(0, [7])
+  ring.run(20)
+  ring.kill(2)
+  ring.reboot(0)
+  ring.settle()
+  for reader in [0, 1, 3] { expect ring.version(reader, 0) == 0 }
+  expect ring.put(0, [8]) == 1
+  ring.settle()
+  for reader in [0, 1, 3] { expect ring.memory(reader)[0] == 8 }
+}
+
+test "a node catches up with one that comes back and publishes while it's joining" {
+  (first, second) = each((0, 1), (1, 0))
+
+  // A large live region keeps the first node joining for a while after it has its own.
+  live_size = each(0, 3000)
+  for pause in 0..400 by 2 {
+    var ring = Ring.new([0, 1200, 0, live_size], Options { link_delay: 8 })
+    ring.put(1, [1; 1200])
+    ring.put(3, List.filled(live_size, u8(1)))
+    ring.settle()
+    ring.kill(second)
+    ring.reboot(first)
+    ring.run(pause)
+    ring.restart(second)
+    deadline = ring.now + ring.recovery_bound()
+    while not ring.is_alive(1) and ring.now < deadline { ring.run(1) }
+    ring.put(1, [2])
+    ring.run(deadline - ring.now)
+    expect ring.memory(0) == ring.memory(1)
+  }
+}
+
+test "an heir doesn't finish a copy whose start a joining node has missed" {
+  var ring = Ring.new([80_000, 0, 0])
+  ring.put(0, [1; 80_000])
+  ring.settle()
+  ring.kill(0)
+  ring.run(1000)
+  ring.restart(0)
+  ring.settle()
+  expect 11_000 < ring.traffic(1).words < 12_000 and ring.memory(0) == [1; 80_000]
+}
+
+test "an heir stops sending the region of a node that has come back" {
+  var ring = Ring.new([800, 0, 0])
+  ring.put(0, [1; 800])
+  ring.settle()
+  ring.kill(2)
+  ring.reboot(0)
+  ring.settle()
+  before = ring.traffic(1)
+  ring.restart(2)
+  ring.settle()
+  expect ring.traffic(1) == before and ring.memory(2) == [1; 800]
+}
+
+test "while a node joins, the recovery bound covers its asking, and the heirs or the owners" {
+  var ring = Ring.new([4096, 4096, 4096, 1024], Options { link_delay: 10 })
+
+  // A lap of the links is 40 ticks, and a frame may take 200. The regions take 35 or 9 frames.
+  asking = 3 * 40 + 3 * 200
+  ring.reboot(3)
+  expect ring.recovery_bound() == asking + 4 * 35 * 200
+  ring.kill(1)
+  ring.kill(2)
+  expect ring.recovery_bound() == asking + 2 * (35 + 35 + 9) * 200
+}
+
+test "all but one node of the largest ring come back together, with any size of frame" {
+  frame_words = each(2, 256)
+  sizes = List.filled_by(256, node => if node % 85 == 0 { 20 } else { 0 })
+  var ring = Ring.new(sizes, Options { link_delay: 1, frame_words, buffer_words: frame_words })
+  for node in 0..256 by 85 { ring.put(node, [u8(node / 85 + 1); 20]) }
+  ring.settle()
+  for node in 0..256 {
+    if node != 100 { ring.reboot(node) }
+  }
+
+  ring.run(ring.recovery_bound())
+  for node in 0..256 {
+    expect ring.memory(node) == concat([[1; 20], [2; 20], [3; 20], [4; 20]])
+  }
 }
