@@ -344,6 +344,7 @@ pub fn Ring.restart(edit self, node: Int) fails Refusal {
       and fresh.traffic == (Traffic {})
       and fresh.mirror.versions.all(version => version == 0)
       and fresh.mirror.bytes.all(byte => byte == 0)
+      and fresh.draft.all(byte => byte == 0)
   }
 
   if not (0 <= node < @nodes.size) { fail :no_such_node(node) }

@@ -1,6 +1,7 @@
 // Laws about several calls, which are only here for their proofs.
 import ./src/changes { Changes }
 import ./src/frames { Inbox, Outbox }
+import ./src/join { Join }
 import ./src/mirror { Mirror, marks_differences }
 import ./src/wire { RingSize, Route, Word, links_between, stream_of, word_size }
 
@@ -58,6 +59,21 @@ pub fn send_region(sender: Mirror, owner: u8, edit reader: Mirror) {
   var update = List<u8>()
   sender.encode_region(owner, edit update)
   reader.apply(update)
+}
+
+// Sends a whole region to a joining node, which may have missed anything.
+pub fn send_region_to_joiner(sender: Mirror, owner: u8, edit join: Join, edit reader: Mirror) {
+  require owner < sender.regions.size, reader.regions == sender.regions
+  require reader.versions[owner] < sender.versions[owner]
+
+  claim reader.region(owner) == sender.region(owner)
+    and reader.versions[owner] == sender.versions[owner]
+
+  var update = List<u8>()
+  sender.encode_region(owner, edit update)
+
+  // allow(slow-guard): It looks once at each range, as applying the update does.
+  join.receive(update, edit reader)
 }
 
 pub data Arrival { updates: List<List<u8>>, has_gaps: Bool }

@@ -13,6 +13,10 @@ test "changes reach one reader, and the whole region reaches another" {
   send_changes(sender, 1, edit unsent, edit first)
   send_region(first, 1, edit second)
   expect second.bytes == [0, 0, 0, 7, 0]
+
+  var join = Join.new(2, 0), third = Mirror.new(regions)
+  send_region_to_joiner(second, 1, edit join, edit third)
+  expect third == second
 }
 
 test "an update that has lost a word arrives when it's sent again" {

@@ -36,7 +36,13 @@ pub fn write_roll_call(ring_size: RingSize, edit message: List<u8>) {
 // Raises each of a passing roll call's words to this node's version of its region.
 pub fn answer_roll_call(edit words: [Word], versions: [Int]) {
   claim every at, word in old words {
-    if word is :data(_) { words[at] is :data(_) } else { words[at] == word }
+    if word is :data(asked) {
+      words[at] is :data(answer)
+        and answer % 256 == asked % 256
+        and answer / 256 == max(Int(asked / 256), versions.get(Int(asked % 256)) else 0)
+    } else {
+      words[at] == word
+    }
   }
 
   for edit word in words {

@@ -109,7 +109,7 @@ pub fn Mirror.encode_changes(self, owner: u8, edit changes: Changes, edit update
 
 // Replaces `update` with one that has the whole region, and so can follow any earlier version.
 pub fn Mirror.encode_region(self, owner: u8, edit update: List<u8>) {
-  claim @describes(update, owner)
+  claim @describes(update, owner) and @is_whole(update)
   claim every earlier: List<u8> {
     if earlier.size == @region(owner).size { turns_into(update, earlier, @region(owner)) }
   }

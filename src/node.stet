@@ -71,7 +71,7 @@ pub fn Node.new(id: u8, regions: [Span], frame_size: FrameSize, buffer_size: Siz
 }
 
 // All that running may do to what a live node holds, which is to bring it newer versions of the
-// others' regions.
+// others' regions. A joining node may get its own too, and its draft then keeps up with that.
 pub spec fn Node.has_only_received(self, earlier: Node) -> Bool {
   @id == earlier.id
     and @mirror.regions == earlier.mirror.regions
@@ -80,6 +80,8 @@ pub spec fn Node.has_only_received(self, earlier: Node) -> Bool {
         and @mirror.follows(earlier.mirror)
         and @mirror.versions[@id] == earlier.mirror.versions[@id]
         and @draft == earlier.draft
+    } else if earlier.draft == earlier.mirror.region(@id) {
+      @draft == @mirror.region(@id)
     }
 }
 
