@@ -484,7 +484,7 @@ fn Ring.run_node(edit self, id: Size, first_tick: Int, ticks: Size) {
   edit node = @nodes[id] else return
   before_wrap = min(ticks, @links.size - first)
   node.run_or_wait(edit @links[first..first + before_wrap])
-  node.run_or_wait(edit @links[..ticks - before_wrap])
+  if before_wrap < ticks { node.run_or_wait(edit @links[..ticks - before_wrap]) }
 }
 
 // The slot that a node reads and then writes in a tick. The next node gets to it a link's delay

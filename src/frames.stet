@@ -98,6 +98,8 @@ pub fn Inbox.forget_update(edit self, sender: u8) {
   @assemblies[stream_of(sender, :update)].next_serial = none
 }
 
+pub fn Inbox.is_in_roll_call(self) -> Bool { @head is some(head) and head.kind is :roll_call }
+
 // What was last handed over from this head's stream, if no other frame of it has begun since.
 pub fn Inbox.last_message(self, head: Head) -> [u8] {
   @assemblies[stream_of(head.route.origin, head.kind)].bytes
@@ -114,7 +116,7 @@ pub fn Inbox.receive_data(edit self, words: [Word], deliver: fn([u8], Head)) -> 
   var count = 0
   for word in words.first_items(@words_to_come) {
     :data(value) = word else break
-    assembly.bytes.put_le64(value)
+    assembly.bytes.extend(value.le_bytes())
     count += 1
   }
 

@@ -1,6 +1,7 @@
 // One computer and its ring adapter. It knows of the others only by the words that reach it.
 part rejoin
 
+import hint
 import ./changes { Changes, Span }
 import ./frames { Inbox, Outbox }
 import ./heir { Heir }
@@ -279,35 +280,40 @@ fn Node.receive_data(edit self, edit words: [Word]) -> (Size, Head?) {
       }
   }
 
-  arriving = @inbox.head?.kind
+  is_asked = @inbox.is_in_roll_call()
   var ended: Head? = none
-  count = @inbox.receive_data(words, (message, head) => {
-    is_own = head.route.origin == @id
-    if is_own or head.kind is :request or @join is not none { ended = head }
-    if is_own or head.kind is :roll_call | :request { return }
-    if edit @join is some(join) {
-      // allow(slow-guard): It looks once at each range, as applying the update does.
-      join.receive(message, edit @mirror)
-      if message[0] == @id {
-        @draft.copy_from(@mirror.bytes[@mirror.regions[@id].start..@mirror.regions[@id].end])
-      }
-    } else {
-      // An heir may still be sending a version that this node has come back with.
-      if message[0] == @id and read_version(message) > @mirror.versions[@id] {
-        panic("another node changed the region of node {@id}, which is alive")
-      }
-
-      @mirror.apply(message)
-    }
-  })
-
+  count = @inbox.receive_data(words, (_, head) => { ended = head })
   if not @is_forwarding {
     words[..count].fill(:idle)
-  } else if arriving == :roll_call {
+  } else if is_asked {
     answer_roll_call(edit words[..count], @mirror.versions)
   }
 
-  (count, ended)
+  head = ended else return (count, none)
+  is_own = head.route.origin == @id
+  if not is_own and head.kind is :update | :region_copy { @receive_update(head) }
+  (count, if is_own or head.kind is :request or @is_joining() { head } else { none })
+}
+
+// Takes another node's update or copy, whose last frame had this head.
+fn Node.receive_update(edit self, head: Head) {
+  claim @has_only_received(old self)
+
+  update = @inbox.last_message(head)
+  if edit @join is some(join) {
+    // allow(slow-guard): It looks once at each range, as applying the update does.
+    join.receive(update, edit @mirror)
+    if update[0] == @id {
+      @draft.copy_from(@mirror.bytes[@mirror.regions[@id].start..@mirror.regions[@id].end])
+    }
+  } else {
+    // An heir may still be sending a version that this node has come back with.
+    if update[0] == @id and read_version(update) > @mirror.versions[@id] {
+      panic("another node changed the region of node {@id}, which is alive")
+    }
+
+    @mirror.apply(update)
+  }
 }
 
 // Acts on a message that has arrived whole, and whose last frame had this head.
@@ -366,7 +372,7 @@ fn Node.transmit(edit self, edit words: [Word]) {
 
   if words.is_empty() { return }
   if @outbox.is_empty() and not @unsent.is_empty() and not @is_joining() { @load_update() }
-  @prepare_copy()
+  if not (@recovery.is_empty() and @heir.wards.is_empty()) { @prepare_copy() }
 
   var at = 0
   while at < words.size {
@@ -409,10 +415,17 @@ fn Node.transmit(edit self, edit words: [Word]) {
       @traffic.frames += 1
       @traffic.words += 1
       at += 1
-    } else if @buffer.size > 0 {
-      pass_word(edit @buffer, edit words, at)
-      at += 1
     } else {
+      while at < words.size and @buffer.size > 0 {
+        invariant @passing(words) == (old self).passing(old words)
+        invariant every route: Route {
+          @carried(words, route) == (old self).carried(old words, route)
+        }
+
+        pass_word(edit @buffer, edit words, at)
+        at += 1
+      }
+
       return  // With nothing to say and nothing waiting, the rest go straight through.
     }
   }
@@ -470,6 +483,7 @@ fn Node.load_update(edit self) {
 
 // Drops a copy that the heir has forgotten, as soon as its frame is over, and loads the next.
 fn Node.prepare_copy(edit self) {
+  hint.no_inline()  // It's rare, and would slow down `transmit`.
   if @recovery.update.first() is some(owner) {
     is_forgotten = @recovery.kind is :region_copy and @heir.copied[owner] == 0
     if not is_forgotten or (@is_recovery_frame and @buffer.is_speaking()) { return }

@@ -40,6 +40,13 @@ pub fn Node.run_or_wait(edit self, edit words: [Word]) {
   claim @has_only_received(old self)
   claim if not (old self).is_joining() { @has_relayed(words, old self, old words) }
 
+  if @is_joining() { @run_joining(edit words) } else { @run(edit words) }
+}
+
+fn Node.run_joining(edit self, edit words: [Word]) {
+  claim @has_only_received(old self)
+
+  hint.no_inline()  // Otherwise a live node pays to set this loop up.
   var at = 0
   while at < words.size and edit @join is some(join) {
     purge_at = at + (words[at..].find_where(word => word is :purge(_)) else words.size - at)

@@ -22,10 +22,10 @@ pub type Word = idle | head(Head) | data(u64) | purge(Route)
 pub data Head {
   serial: u32,
   route: Route,
-  kind: Kind = :update,
   data_words: u8,
   is_first: Bool,
   is_last: Bool,
+  kind: Kind = :update,
 }
 
 // An update is of its sender's own region, and a copy is of a dead or joining node's. A joining
