@@ -45,7 +45,7 @@ For a reader that has come back, 5 and 9 count from no earlier than when it beca
 - A restarted node remembers nothing. Its traffic counts from zero, and includes what it sent to join.
 - Killing a joining node is a death like any other, and any death makes the joining nodes start again.
   If the last live node dies, they die with it.
-- A bypassed node's links keep their delay. When the last node dies, the links are emptied.
+- A bypassed node's links keep their delay. When the last live node dies, the links are emptied.
 - `settle` may move the clock past the moment that the ring went quiet, by less than two laps of the
   links. `run` is exact.
 - Running for a negative number of ticks, or running or settling past the largest Int, is the

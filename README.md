@@ -1,7 +1,7 @@
 # mirrorring
 A byte array that's mirrored on several computers by a simulated register-insertion ring. Each node
 owns a region. It writes there and publishes, and within a known delay every other node sees the
-whole update at once, even if nodes die along the way.
+whole update at once, even if nodes die and come back along the way.
 
 Add the package with `stet add DIR sim/mirrorring`, where DIR is this folder.
 
@@ -21,6 +21,10 @@ fn main() {
 
   memory = ring.memory(2)
   Console.print("position {memory.load_le32(0)}, speed {memory.load_le32(4)}")  // 1500 and 27
+
+  ring.restart(1)  // It's joining, and can't be used until it has caught up.
+  ring.run(ring.recovery_bound())
+  Console.print("position {ring.memory(1).load_le32(0)}")  // 1500
 }
 ```
 
@@ -34,13 +38,22 @@ demo/main.stet is a small driving simulator: `stet build demo/main.stet -o tmp/d
 | `memory(node)` | The whole array, as that node sees it. |
 | `version(reader, owner)` | Which version of the owner's region the reader has. |
 | `run(ticks)`, `settle()` | Lets time pass, for so many ticks or until the ring is quiet. |
-| `kill(node)` | Stops a node for good, and bypasses it. |
+| `kill(node)` | Stops a live or joining node, and bypasses it. Joining nodes die with the last live one. |
+| `restart(node)` | Starts a dead node, which remembers nothing. It's joining until it has every region, and then it's alive. Its own region continues from the latest version that a survivor received. |
 | `delay_bound(owner)` | The most ticks from a `publish` until every live node has it, under any load. |
-| `recovery_bound()` | The most ticks from the latest death until the survivors agree on the dead nodes' regions. Until then, an update's delay is counted from the end of that time. |
-| `now`, `is_quiet`, `node_count()`, `region(node)`, `is_alive(node)`, `traffic(node)` | Describe the ring. |
+| `recovery_bound()` | The most ticks from the latest death or restart until the live nodes agree on the dead nodes' regions, and every joining node is alive. Ask just after that event. |
+| `now`, `is_quiet`, `node_count()`, `region(node)`, `is_alive(node)`, `is_joining(node)`, `traffic(node)` | Describe the ring. |
 
-A call fails with a `Refusal`, and changes nothing, if its node is dead or doesn't exist, or if it
-writes outside the node's region. A ring has up to 256 nodes, and a region is under 4 GiB.
+During a recovery, an update takes at most twice its `delay_bound`, however large the regions being
+copied. Count that from the publish, or from two laps of the links after the latest death if that's
+later. It also arrives within one `delay_bound` of the end of `recovery_bound`. For a reader that has
+come back, count both from no earlier than when it became alive.
+
+A call fails with a `Refusal`, and changes nothing, if its node doesn't exist, is dead or is still
+joining, or if it writes outside the node's region. A restart is refused if the node doesn't exist,
+is alive or is joining, or if no node is alive to learn from.
+
+A ring has up to 256 nodes, and a region is under 4 GiB.
 
 A link carries one word of 8 bytes in each tick. `Options` sets the rest:
 
@@ -59,7 +72,13 @@ A link carries one word of 8 bytes in each tick. `Options` sets the rest:
   frames when they return, and the gaps that they leave drain its buffer.
 - **Deaths.** A dead node's bypass switch sends a purge once around the ring. Each node empties its
   buffer and sends its unfinished update again. The next live node, the heir, removes the dead one's
-  frames, and sends its own copy of the dead one's region, so that the survivors agree on it.
+  frames, and sends its own copy of the dead one's region, so that the survivors agree on it. Those
+  frames take turns with the heir's own.
+- **Restarts.** A restarted node stays bypassed until a lap goes by without a purge. It then sends a
+  roll call, which comes back with the newest version that anyone has of each region, and a request.
+  Each live node answers by making its next update its whole region, and each heir by sending the
+  regions of those that aren't alive. A region that was never published isn't needed. Once the node
+  has caught up, it's alive. A death makes it start again.
 
 ## What's proved
 The proofs are about calls that return. None says that an update arrives, or when.
@@ -71,9 +90,10 @@ The proofs are about calls that return. None says that an update arrives, or whe
   that node's draft, and changes nothing that any node can read.
 - A publish puts the whole draft in the node's own copy of its own region, and changes nothing else
   that any node can read. The version goes up by one exactly when a byte changed.
-- Killing a node changes no other node.
-- As the ring runs, no version goes down, and no copy of a region changes without its version going
-  up. A node's own region doesn't change at all, though that rests on a check at run time.
+- Killing a node changes no other node, unless it was the last live one. Then all are dead.
+- As the ring runs, a live node stays alive, none of its versions goes down, and none of its regions
+  changes without the version going up. Its own region doesn't change at all, though that rests on a
+  check at run time.
 
 **Readers see all of an update or none of it.** Each stage is proved by itself.
 - Every byte that a publish changes is marked to be sent, and later publishes keep those marks.
@@ -85,14 +105,30 @@ The proofs are about calls that return. None says that an update arrives, or whe
   already missed 2^31 of its frames.
 - A mirror applies all of an update that's newer than what it has, and none of any other.
 
+**A restarted node starts from nothing.** These hold for the ring's own calls.
+- A restart is refused, changing nothing, for the first of its four reasons that applies. Otherwise
+  the node is joining, and holds only zeros. No other node and no word on a link changes.
+- A node that isn't alive can't be read, written or published from, and the ring isn't quiet while
+  one is joining.
+- As the ring runs, a joining node's draft stays equal to its copy of its own region, so it comes
+  back with no unpublished writes.
+
+**It only uses what's safe.** Each stage is proved by itself.
+- Answering a roll call raises each word to the node's version of that region, and never lowers one.
+- A joining node applies a whole region to any older copy, and then has exactly the sender's. It
+  applies changes only if its roll call is back, and its copy is as new as any that it has heard of.
+- The step that makes it alive needs the same of every region.
+- Once a node has answered a request, its next update will do for any copy of its region, if it has
+  ever published one.
+
 **Passing traffic has room.**
 - An insertion buffer lets a frame start only if there's room for all that might arrive meanwhile.
   It never overflows, and words leave it in order, with none lost except to a purge.
 - As a node transmits, as many passing words go out or wait in its buffer as came in or were waiting.
 
 **No frame circles forever.**
-- A node passes on only the heads and purges that the removal rule allows, each at most once. It
-  loses none of those unless a purge arrives.
+- A node that isn't bypassed passes on only the heads and purges that the removal rule allows, each
+  at most once. It loses none of those unless a purge arrives.
 - By that rule, a sender never passes on its own frame, and any frame is passed on fewer times than
   there are nodes, whichever of them die. No other node removes it on its first lap.
 - When `is_quiet` is true, no word is on a link or in a buffer, and no live node has a published
@@ -106,26 +142,30 @@ The proofs are about calls that return. None says that an update arrives, or whe
   every reader has one update before its owner loads the next.
 - **That the ring moves,** so that each word reaches each live node in turn, a frame's data stays with
   its head, and the ring goes quiet.
-- **That both bounds are long enough,** and that the survivors agree.
+- **That the stages of joining fit together:** that the roll call finds what the survivors have, that
+  the node gets it all and becomes alive, and that no version ever stands for two sets of bytes.
+- **That both bounds are long enough,** that an update takes at most twice its bound during a
+  recovery, and that the survivors agree.
 - **That the gap across which changes are merged is 8 bytes.** For a given gap, it's proved that
   changes are merged exactly when they're that near.
 
 tests/model.tests checks every reader after every tick against a plain record of what was published,
-on random rings with random deaths. The merging, the buffer and the clock are each compared with a
-plain version too. The bounds are held to saturated rings, with large heirs and several dead regions.
-Other tests cover 66,000 updates in a row, versions up to 2^55, an update of over 65,536 frames, and a
-few bytes at offsets up to the end of the largest region. slow/whole_region.stet sends all of that
-region, and is run by hand.
+on random rings with random deaths and restarts. The merging, the buffer and the clock are each
+compared with a plain version too. The bounds are held to saturated rings, with large heirs and
+several dead regions. Other tests cover 66,000 updates in a row, versions up to 2^55, an update of
+over 65,536 frames, and a few bytes at offsets up to the end of the largest region. The programs in
+slow/ send all of that region after a death and after a restart, and are run by hand.
 
 ## What's checked at run time
-A node panics if another sends it an update of its own region, or if an update is malformed. No ring
-has been seen to do either, and the updates that a node loads are proved to be well formed. Each call
-of `settle` checks that the ring has gone quiet, and panics if the clock ran out first. The indexes
-and sums that aren't proved safe are checked too.
+A live node panics if another sends it a newer version of its own region, or if an update is
+malformed. No ring has been seen to do either, and the updates that a node loads are proved to be
+well formed. Each call of `settle` checks that the ring has gone quiet, and panics if the clock ran
+out first. The indexes and sums that aren't proved safe are checked too.
 
 ## Speed
 bench/main.stet times the simulation. Moving a word past a node takes roughly 10 ns, so a step in
 which 8 nodes each change 384 bytes takes about 40 µs. Time in which the ring is quiet costs nothing.
 Every node holds the whole array, a draft of its own region, and room for the largest update that it
-has sent, and that it has had from each sender, itself included. While it encodes an update, it also
+has sent, and that it has had from each sender, itself included. The same goes for copies of dead
+regions. While it encodes an update, it also
 holds 16 bytes for each range.

@@ -75,7 +75,7 @@ fn Trial.kill(edit self, node: Int) {
   @purged_at = @ring.now + 2 * @lap_of_links
 
   // Live nodes are held to an earlier start than the ring promises, since the time that it allows
-  // for an heir's own update would hide a starved node.
+  // for an heir's own frames would hide a starved node.
   @recovered_at = @ring.now + 2 * @lap_of_links
   for owner in 0..@regions.size {
     if not @live.has(owner) { @recovered_at += @ring.delay_bound(owner) / 2 }
