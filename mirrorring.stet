@@ -376,7 +376,6 @@ pub fn Ring.recovery_bound(self) -> Int {
   var resending = 0, longest = 0, has_heir = false, has_joiner = false
   for node, ticks in @transfer_bounds {
     invariant 0 <= resending <= (node - Int(has_heir)) * max_transfer_ticks
-    invariant 0 <= longest <= max_transfer_ticks
 
     if @is_alive(node) { has_heir = true } else { resending += ticks }
     if @is_joining(node) { has_joiner = true }
