@@ -1,7 +1,6 @@
 // One computer and its ring adapter. It knows of the others only by the words that reach it.
 part rejoin
 
-import hint
 import ./changes { Changes, Span }
 import ./frames { Inbox, Outbox }
 import ./heir { Heir }
@@ -483,7 +482,6 @@ fn Node.load_update(edit self) {
 
 // Drops a copy that the heir has forgotten, as soon as its frame is over, and loads the next.
 fn Node.prepare_copy(edit self) {
-  hint.no_inline()  // It's rare, and would slow down `transmit`.
   if @recovery.update.first() is some(owner) {
     is_forgotten = @recovery.kind is :region_copy and @heir.copied[owner] == 0
     if not is_forgotten or (@is_recovery_frame and @buffer.is_speaking()) { return }

@@ -46,7 +46,6 @@ pub fn Node.run_or_wait(edit self, edit words: [Word]) {
 fn Node.run_joining(edit self, edit words: [Word]) {
   claim @has_only_received(old self)
 
-  hint.no_inline()  // Otherwise a live node pays to set this loop up.
   var at = 0
   while at < words.size and edit @join is some(join) {
     purge_at = at + (words[at..].find_where(word => word is :purge(_)) else words.size - at)
