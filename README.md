@@ -167,5 +167,4 @@ bench/main.stet times the simulation. Moving a word past a node takes roughly 10
 which 8 nodes each change 384 bytes takes about 40 µs. Time in which the ring is quiet costs nothing.
 Every node holds the whole array, a draft of its own region, and room for the largest update that it
 has sent, and that it has had from each sender, itself included. The same goes for copies of dead
-regions. While it encodes an update, it also
-holds 16 bytes for each range.
+regions. While it encodes an update, it also holds 16 bytes for each range.

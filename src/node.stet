@@ -494,6 +494,9 @@ fn Node.prepare_copy(edit self) {
 fn Node.load_copy(edit self) {
   require @recovery.is_empty()
 
+  // The node's own changes are still to be sent.
+  claim identical(@unsent, old @unsent) and identical(@outbox, old @outbox)
+
   // No dead region is skipped unless it was never published, or has been sent already.
   claim @recovery.update.is_empty() == (old @heir).has_copied_all(@mirror.versions)
   claim @heir.wards == old @heir.wards and every owner, version in old @heir.copied {
