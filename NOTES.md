@@ -1,14 +1,13 @@
 # Notes
 
 ## Open questions about the spec
-- **May a live node's update wait for its own region to be copied?** Here it may. A live node gives a
-  joining one its region by sending all of it as its next update, which `delay_bound` allows for. So
-  a small change to a large region is slower than usual, once for each restart.
-- **Is a joining node a survivor?** Here it isn't. If only joining nodes have an update when they
-  learn of a death, the update is lost.
-- **Does a restart put off the first promise about delay?** Here it does, since that promise counts
-  from the end of `recovery_bound`, which runs from the latest restart too. It never puts off the
-  second one.
+- **May corrections keep replacing an update past its `delay_bound`?** Here they may not. A node that
+  corrected in every frame would never finish an update, so its readers would freeze and a restarted
+  node would never be alive, against rules 5, 8 and 9. So a correction is an ordinary publish if
+  starting over could break that bound under the heaviest load. That's once the oldest change in the
+  update has waited for about half of `delay_bound`.
+- **Can a correction replace an update that's being sent again after a death?** Here it can, until
+  the last frame of the new try starts. Some readers may already have the replaced version.
 
 ## Rules that must always hold
 1. A reader sees all of a published update or none of it, never an unpublished write, and never an
@@ -29,17 +28,31 @@
 9. Another node's death or return never makes an update wait for that node's region to be copied. The
    update arrives within twice its `delay_bound`, counted from the publish, or from two laps of the
    links after the latest death if that's later.
+10. Where nobody dies, once the ring is quiet, every node holds the same bytes and versions as if each
+    correction had been an ordinary publish.
+11. Corrections cost a program that makes none nothing in timing, traffic or bounds.
 
-For a reader that has come back, 5 and 9 count from no earlier than when it became alive.
+For a reader that has come back, 5 and 9 count from no earlier than when it became alive. A restart
+puts off 5, through `recovery_bound`, and never 9. An update that a correction replaces keeps its
+deadlines, and arrives as part of the correction.
 
 ## Other rules
 - Links don't corrupt data, so frames have no checksum. A reader may skip versions, and different
   owners' updates aren't ordered.
 - A publish that changes no byte sends nothing and keeps the version, so a heartbeat needs a counter.
 - A node sees its own update as soon as it publishes it.
+- A correction is a publish that also replaces the node's own update, if that update's last frame
+  hasn't started. The node finishes the frame it's in, which counts in its traffic, and then sends the
+  correction with all of that update's changes. What's published before the correction's first frame
+  starts goes with it too.
+- A correction that changes no byte replaces nothing, and none replaces an heir's copy of a dead region.
+- A live node gives a joining one its region by sending all of it as its next update, and its later
+  updates wait for that. A correction that replaces that update carries the whole region.
 - A dead node's region stays readable, at the latest version that any survivor received. Its later
   updates and its unpublished writes are lost, even if it comes back. So the number of a lost version
   is used again.
+- A joining node isn't a survivor. If only joining nodes have an update when they learn of a death,
+  the update is lost.
 - A dead node's heir, the next live node, knows that it's the heir within two laps of the links after
   the latest death. The dead region's frames and the heir's own then take turns.
 - A restarted node remembers nothing. Its traffic counts from zero, and includes what it sent to join.
