@@ -49,6 +49,12 @@ copied. Count that from the publish, or from two laps of the links after the lat
 later. It also arrives within one `delay_bound` of the end of `recovery_bound`. For a reader that has
 come back, count both from no earlier than when it became alive.
 
+**Keep fast-changing state in a small region.** When any node restarts, each live node sends it the
+whole of its own region, and that node's updates wait for the copy. They stay within the bounds
+above, but those grow with the region. With a region of 1 MiB, one display's restart has held
+updates of 256 bytes for about 157,000 ticks instead of 60. A node has just one region, so give large
+tables to a different node.
+
 A call fails with a `Refusal`, and changes nothing, if its node doesn't exist, is dead or is still
 joining, or if it writes outside the node's region. A restart is refused if the node doesn't exist,
 is alive or is joining, or if no node is alive to learn from.

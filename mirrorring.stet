@@ -321,6 +321,9 @@ pub fn Ring.kill(edit self, node: Int) fails Refusal {
 
 // Starts a dead node again, remembering nothing. It's joining until the others have sent it every
 // region, and its own then continues from the latest update that a survivor got.
+//
+// Each live node's updates wait while it sends its whole region, so keep fast-changing state in a
+// small one.
 pub fn Ring.restart(edit self, node: Int) fails Refusal {
   claim if not (0 <= node < @nodes.size) {
     fails :no_such_node(_)

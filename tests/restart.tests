@@ -130,6 +130,22 @@ test "the vehicle and the platform stay on time while a large display dies and c
   expect ring.version(display, display) == 1
 }
 
+test "after a restart, a small update waits for its own node's region, and not for another's" {
+  var ring = Ring.new([1 << 20, 256, 0, 0])
+  ring.put(0, List.filled(1 << 20, u8(1)))
+  ring.put(1, [1; 256])
+  ring.settle()
+  ring.reboot(3)
+  ring.run(1000)
+  for owner in 0..2 { ring.put(owner, [2; 256]) }
+  ring.run(200)
+  expect ring.version(2, 1) == 2
+  ring.run(130_000)
+  expect ring.version(2, 0) == 1
+  ring.run(20_000)
+  expect ring.version(2, 0) == 2
+}
+
 test "a restart is refused for the first reason that applies" {
   var ring = Ring.new([4, 4])
   expect ring.restart(2) fails :no_such_node(2)
