@@ -238,6 +238,34 @@ pub fn Mirror.apply(edit self, update: [u8]) {
   @versions[owner] = version
 }
 
+// Marks every byte that an update has, so that another update can be sent in its place.
+pub fn Mirror.mark_ranges(self, update: [u8], edit changes: Changes) {
+  require @is_well_formed(update)
+
+  claim every offset: Size {
+    changes.is_marked(offset)
+      == ((old changes).is_marked(offset)
+        or byte_in_ranges(update[update_header_size..], offset) is not none)
+  }
+
+  var at = update_header_size
+  while update.size - at >= range_header_size {
+    invariant at <= update.size and ranges_fit(update[at..], @region(update[0]).size)
+
+    // Marking the ranges that are left would finish the whole update.
+    invariant every offset: Size {
+      (changes.is_marked(offset) or byte_in_ranges(update[at..], offset) is not none)
+        == ((old changes).is_marked(offset)
+          or byte_in_ranges(update[update_header_size..], offset) is not none)
+    }
+
+    start = Int(update.load_le32(at))
+    size = Int(update.load_le32(at + 4))
+    changes.mark(Span { start, end: start + size })
+    at += range_header_size + size
+  }
+}
+
 pub fn read_version(update: [u8]) -> Int {
   require update.size >= update_header_size
 

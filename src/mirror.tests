@@ -53,6 +53,34 @@ test "updates keep a copy equal, and are no larger than the region" (rounds: Lis
   }
 }
 
+test "two updates' ranges make one that does for both, and is no shorter than either" (
+  first_writes: List<(u8, u8)>,
+  second_writes: List<(u8, u8)>,
+) {
+  var owner = Mirror.new(lay_out([3, 259, 5]))
+  var missed_both = copy owner, had_first = copy owner
+  first = owner.change(first_writes)
+  second = owner.change(second_writes)
+  had_first.apply(first)
+
+  var changes = Changes.new(259), both = List<u8>()
+  owner.mark_ranges(first, edit changes)
+  owner.mark_ranges(second, edit changes)
+  owner.encode_changes(1, edit changes, edit both)
+  missed_both.apply(both)
+  had_first.apply(both)
+  expect missed_both == owner and had_first == owner
+  expect both.size >= max(first.size, second.size)
+}
+
+test "an update's own ranges give the same update again" (writes: List<(u8, u8)>) {
+  var owner = Mirror.new(lay_out([3, 259, 5])), changes = Changes.new(259), again = List<u8>()
+  update = owner.change(writes)
+  owner.mark_ranges(update, edit changes)
+  owner.encode_changes(1, edit changes, edit again)
+  expect again == update
+}
+
 test "no spacing of changes makes an update larger than the region" {
   stride = each(1..20)
   var mirror = Mirror.new(lay_out([0, 256]))
