@@ -269,6 +269,17 @@ pub fn Ring.publish(edit self, node: Int) -> ignorable Int fails Refusal {
   version
 }
 
+// Like `publish`, except that it replaces the update that the node is sending, unless that one's
+// last frame has started. The node finishes the frame that it's in and then sends the correction,
+// with every change that's still to go, so readers skip the replaced version. A correction that
+// changes no byte does nothing.
+pub fn Ring.correct(edit self, node: Int) -> ignorable Int fails Refusal {
+  before = @version(node, node)
+  version = @publish(node)
+  if version > before { @live_node(node).replace_update() }
+  version
+}
+
 // The whole array, as this node sees it now.
 pub fn Ring.memory(self, node: Int) -> [u8] fails Refusal {
   claim succeeds == @is_alive(node)

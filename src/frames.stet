@@ -4,7 +4,7 @@ import ./wire { FrameSize, Head, Kind, RingSize, Route, Word, stream_of, word_si
 // Holds one update, from when it's loaded until all of it has come back around the ring.
 pub type Outbox {
   pub readonly sender: u8,
-  max_frame_size: FrameSize,
+  pub readonly max_frame_size: FrameSize,
   pub readonly kind: Kind = :update,
   pub readonly update: List<u8> = [],
   pub readonly bytes_sent: Size = 0,

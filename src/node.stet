@@ -1,5 +1,5 @@
 // One computer and its ring adapter. It knows of the others only by the words that reach it.
-part rejoin
+part rejoin, replace
 
 import ./changes { Changes, Span }
 import ./frames { Inbox, Outbox }
@@ -10,7 +10,7 @@ import ./mirror { Mirror, are_laid_out, marks_differences, read_version, turns_i
 import ./routes {
   count_on, gain, gain_of_one, gain_of_unrouted, onward_route, route_of, same_routes,
 }
-import ./wire { FrameSize, Head, RingSize, Route, Word }
+import ./wire { FrameSize, Head, RingSize, Route, Word, word_size }
 
 // What a node has put on the ring itself. `words` includes the frames' heads.
 pub data Traffic { frames: Int = 0, words: Int = 0 }
@@ -38,6 +38,9 @@ pub type Node {
   // Their frames take turns.
   outbox: Outbox,
   recovery: Outbox,
+
+  // Whether a correction will take the place of the rest of the update in `outbox`.
+  is_replaced: Bool = false,
 
   // Whether the frame that the node started last is from `recovery`.
   is_recovery_frame: Bool = false,
@@ -408,6 +411,7 @@ fn Node.transmit(edit self, edit words: [Word]) {
       }
 
       if at == words.size { return }
+      if @is_replaced and not is_recovery { @load_correction() }
       @buffer.hold(words[at])
       words[at] = if is_recovery { @recovery.next_head(size) } else { @outbox.next_head(size) }
       @is_recovery_frame = is_recovery
@@ -446,7 +450,9 @@ fn Node.next_frame(self) -> (Bool, FrameSize)? {
     return (true, size)
   }
 
-  (false, try own)
+  // A correction has all the bytes of an update of several frames, so its first frame is full.
+  size = try own
+  (false, if @is_replaced { @outbox.max_frame_size } else { size })
 }
 
 // Runs the buffer for a tick in which the node doesn't speak.

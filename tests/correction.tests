@@ -1,0 +1,225 @@
+// Corrections, which replace an update that's still going out.
+import mirrorring { Ring, Traffic }
+
+fn Ring.fill(edit self, node: Int, byte: u8) {
+  region = @region(node)
+  @write(node, region.start, List.filled(region.size(), byte))
+}
+
+// Node 0 filled its region with 1s this many ticks ago. That update takes 9 frames and 139 words.
+fn sending_ones(ticks: Int) -> Ring {
+  var ring = Ring.new([1024, 0, 0])
+  ring.fill(0, 1)
+  ring.publish(0)
+  ring.run(ticks)
+  ring
+}
+
+// Runs until the ring is quiet, and lists the versions of node 0's region that the reader gets.
+fn Ring.watch(edit self, reader: Int) -> List<Int> {
+  var versions: List<Int> = [@version(reader, 0)]
+  while not @is_quiet {
+    @run(1)
+    versions.push_unique(@version(reader, 0))
+  }
+
+  versions
+}
+
+fn Ring.all_read(self, bytes: [u8], version: Int) -> Bool {
+  [0, 1, 2].all(reader => @memory(reader) == bytes and @version(reader, 0) == version)
+}
+
+test "the right road doesn't wait for the wrong one, which no display shows" {
+  var ring = Ring.new([1 << 20, 64, 0])
+  ring.fill(0, 1)
+  ring.publish(0)
+  ring.run(1000)
+  ring.fill(0, 2)
+  expect ring.correct(0) == 2
+  for _ in 0..140_000 {
+    ring.run(1)
+    expect ring.version(1, 0) != 1 and ring.version(2, 0) != 1
+  }
+
+  expect ring.all_read(List.filled(1 << 20, u8(2)) + List.filled(64, u8(0)), 2)
+}
+
+test "a correction finishes the frame that's going out, and sends no more of that update" {
+  var corrected = sending_ones(40)
+  corrected.fill(0, 2)
+  var published = copy corrected
+  expect corrected.correct(0) == 2 and published.publish(0) == 2
+  corrected.settle()
+  published.settle()
+  expect corrected.all_read([2; 1024], 2)
+  expect corrected.traffic(0) == Traffic { frames: 12, words: 187 }
+  expect published.traffic(0) == Traffic { frames: 18, words: 278 }
+}
+
+test "a correction carries the replaced update's changes, and those published since" {
+  var ring = sending_ones(40)
+  ring.write(0, 1, [8])
+  expect ring.publish(0) == 2
+  ring.write(0, 0, [9])
+  expect ring.correct(0) == 3
+  expect ring.watch(each(1, 2)) == [0, 3]
+  expect ring.all_read(concat([[9, 8], [1; 1022]]), 3)
+  expect ring.traffic(0) == Traffic { frames: 12, words: 187 }
+}
+
+test "an update can be replaced until its last frame starts" {
+  (ticks, frames, words) = each((128, 17, 267), (129, 18, 278))
+  var ring = sending_ones(ticks)
+  ring.fill(0, 2)
+  ring.correct(0)
+  expect ring.watch(each(1, 2)).has(1) == (ticks == 129) and ring.all_read([2; 1024], 2)
+  expect ring.traffic(0) == Traffic { frames, words }
+}
+
+test "a correction that changes no byte lets the update carry on" {
+  var ring = sending_ones(40)
+  ring.write(0, 0, [1])
+  expect ring.correct(0) == 1
+  ring.run(146 - 40)
+  expect ring.version(2, 0) == 0
+  ring.run(1)
+  expect ring.version(2, 0) == 1
+  ring.settle()
+  expect ring.traffic(0) == Traffic { frames: 9, words: 139 }
+}
+
+test "both updates are lost if their node dies, and a correction is refused as a publish is" {
+  var ring = sending_ones(40)
+  ring.fill(0, 2)
+  ring.correct(0)
+  ring.run(40)
+  ring.kill(0)
+  ring.settle()
+  for reader in 1..3 {
+    expect ring.memory(reader) == [0; 1024] and ring.version(reader, 0) == 0
+  }
+
+  expect ring.correct(0) fails :dead(0)
+  expect ring.correct(3) fails :no_such_node(3)
+  expect ring.correct(-1) fails :no_such_node(-1)
+
+  ring.restart(0)
+  expect ring.correct(0) fails :still_joining(0)
+  ring.settle()
+  expect ring.all_read([0; 1024], 0)
+}
+
+test "an heir's correction doesn't replace the dead node's region" {
+  var ring = Ring.new([1024, 8, 0, 0])
+  ring.fill(0, 7)
+  ring.publish(0)
+  ring.settle()
+  ring.kill(0)
+  ring.run(60)
+  expect 0 < ring.traffic(1).frames < 9
+  ring.write(1, 1024, [3])
+  version = if each(true, false) { ring.correct(1) } else { ring.publish(1) }
+  expect version == 1
+  ring.settle()
+  for reader in 1..4 {
+    expect ring.memory(reader) == concat([[7; 1024], [3], [0; 7]])
+  }
+
+  expect ring.traffic(1) == Traffic { frames: 10, words: 143 }
+}
+
+test "with no update to replace, a correction is an ordinary publish" {
+  // The last frame is going out, is on its way around, or has come back.
+  var corrected = sending_ones(each(130, 139, 150, 1000))
+  corrected.write(0, 5, [2])
+  var published = copy corrected
+  expect corrected.correct(0) == published.publish(0)
+  while not published.is_quiet {
+    corrected.run(1)
+    published.run(1)
+    expect corrected.memory(2) == published.memory(2)
+  }
+
+  expect corrected.is_quiet and corrected.traffic(0) == Traffic { frames: 10, words: 143 }
+}
+
+test "a correction that changes no byte doesn't turn an earlier publish into one" {
+  var ring = sending_ones(40)
+  ring.fill(0, 2)
+  ring.publish(0)
+  expect ring.correct(0) == 2 and ring.watch(2) == [0, 1, 2]
+}
+
+test "a correction can be corrected, but a publish waits for one that has started" {
+  var ring = sending_ones(40)
+  for byte in 2..=3 {
+    ring.fill(0, u8(byte))
+    ring.correct(0)
+    ring.run(40)
+  }
+
+  ring.write(0, 0, [4])
+  ring.publish(0)
+  expect ring.watch(2) == [0, 3, 4] and ring.traffic(0).frames == 3 + 2 + 9 + 1
+}
+
+test "an update of one frame is replaced while it waits for a passing frame" {
+  var ring = Ring.new([1024, 0, 1024])
+  ring.fill(2, 5)
+  ring.publish(2)
+  ring.run(6)
+  ring.write(0, 0, [1])
+  ring.publish(0)
+  ring.run(2)
+  expect ring.traffic(0).frames == 0
+
+  (size, frames) = each((1, 1), (1023, 9))
+  ring.write(0, 1, List.filled(size, u8(2)))
+  ring.correct(0)
+  expect ring.watch(1) == [0, 2] and ring.traffic(0).frames == frames
+  expect ring.memory(1)[..2] == [1, 2]
+}
+
+test "an update that's being sent again after a death is replaced, though a reader has it" {
+  var ring = Ring.new([1024, 0, 0, 0])
+  ring.fill(0, 1)
+  ring.publish(0)
+  while ring.version(1, 0) == 0 { ring.run(1) }
+  ring.kill(2)
+  ring.run(each(9, 40))
+  ring.write(0, 0, [2])
+  ring.correct(0)
+  expect ring.watch(3) == [0, 2]
+  for reader in [1, 3] { expect ring.memory(reader) == concat([[2], [1; 1023]]) }
+}
+
+test "an heir's correction replaces its own update, whichever kind of frame it's in" {
+  var ring = Ring.new([1024, 1024, 0])
+  ring.fill(0, 7)
+  ring.publish(0)
+  ring.settle()
+  ring.kill(0)
+  ring.fill(1, 1)
+  ring.publish(1)
+  ring.run(each(60..100))
+  ring.fill(1, 2)
+  ring.correct(1)
+  while not ring.is_quiet {
+    ring.run(1)
+    expect ring.version(2, 1) != 1
+  }
+
+  expect ring.memory(2) == concat([[7; 1024], [2; 1024]]) and ring.traffic(1).frames < 9 + 9 + 5
+}
+
+test "a correction that replaces the region that a joining node asked for still brings it all" {
+  var ring = sending_ones(1000)
+  ring.kill(2)
+  ring.restart(2)
+  while ring.traffic(0).frames < 9 + 3 { ring.run(1) }
+  ring.write(0, 0, [2])
+  ring.correct(0)
+  expect ring.watch(1) == [1, 2] and ring.all_read(concat([[2], [1; 1023]]), 2)
+  expect ring.traffic(0).frames == 9 + 3 + 9
+}
