@@ -273,11 +273,20 @@ pub fn Ring.publish(edit self, node: Int) -> ignorable Int fails Refusal {
 // last frame has started. The node finishes the frame that it's in and then sends the correction,
 // with every change that's still to go, so readers skip the replaced version. A correction that
 // changes no byte does nothing.
+//
+// The replaced changes are still due within `delay_bound`. Once they've waited for about half of
+// that, there may be no time to start over, and a correction is an ordinary publish.
 pub fn Ring.correct(edit self, node: Int) -> ignorable Int fails Refusal {
   before = @version(node, node)
   version = @publish(node)
-  if version > before { @live_node(node).replace_update() }
+  if version > before { @live_node(node).replace_update(@max_age_to_replace(node)) }
   version
+}
+
+// The longest that a change can have waited if its node is to start over. That leaves time for the
+// frame that's going out, and then for the whole region, since more may be published meanwhile.
+fn Ring.max_age_to_replace(self, node: Int) -> Int fails Refusal {
+  @delay_bound(node) - frame_bound(@nodes.size, @options) - @transfer_bounds[node]
 }
 
 // The whole array, as this node sees it now.
@@ -378,7 +387,8 @@ pub fn Ring.restart(edit self, node: Int) fails Refusal {
 pub fn Ring.delay_bound(self, owner: Int) -> Int fails Refusal {
   claim never panics
 
-  // The update may have to wait for the one before it.
+  // The update may have to wait for the one before it. A correction only makes it start over while
+  // there's still time: see `max_age_to_replace`.
   2 * (@transfer_bounds.get(owner) else fail :no_such_node(owner))
 }
 

@@ -42,6 +42,11 @@ pub type Node {
   // Whether a correction will take the place of the rest of the update in `outbox`.
   is_replaced: Bool = false,
 
+  // The ticks that the oldest change in `outbox`, and the oldest in `unsent`, have waited. Like the
+  // deadlines, they count from the publish or the request, or from the latest death.
+  outbox_age: Int = 0,
+  unsent_age: Int = 0,
+
   // Whether the frame that the node started last is from `recovery`.
   is_recovery_frame: Bool = false,
 
@@ -347,6 +352,8 @@ fn Node.receive_purge(edit self, route: Route) -> Word {
   // return, and those frames may now be lost, so on a busy ring it might never drain.
   @buffer.purge()
   @outbox.restart()
+  @outbox_age = 0
+  @unsent_age = 0
   if @recovery.update.first() is some(owner) { @heir.forget_copy(owner) }
   @recovery.clear()
   :purge(onward)
@@ -375,6 +382,8 @@ fn Node.transmit(edit self, edit words: [Word]) {
   if words.is_empty() { return }
   if @outbox.is_empty() and not @unsent.is_empty() and not @is_joining() { @load_update() }
   if not (@recovery.is_empty() and @heir.wards.is_empty()) { @prepare_copy() }
+  if not @outbox.is_empty() { @outbox_age += words.size }
+  if not @unsent.is_empty() { @unsent_age += words.size }
 
   var at = 0
   while at < words.size {
@@ -484,6 +493,7 @@ fn Node.load_update(edit self) {
   }
 
   @outbox.load((edit update) => @mirror.encode_changes(@id, edit @unsent, edit update))
+  @outbox_age = replace(edit @unsent_age, 0)
 }
 
 // Drops a copy that the heir has forgotten, as soon as its frame is over, and loads the next.

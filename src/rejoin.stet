@@ -79,6 +79,7 @@ fn Node.join_again(edit self) {
     @draft = List.filled(@draft.size, u8(0))
     @mirror = Mirror.new(@mirror.regions)
     @unsent.clear()
+    @unsent_age = 0
     @inbox = Inbox.new(@ring_size)
     @buffer.purge()
   }

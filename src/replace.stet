@@ -10,13 +10,17 @@
 part of node
 
 // Has the unsent changes go in place of the update in the outbox, unless its last frame has
-// started.
-pub fn Node.replace_update(edit self) {
+// started. Nor does the node start over once a change has waited for more than `max_age` ticks.
+pub fn Node.replace_update(edit self, max_age: Int) {
   require not @unsent.is_empty()
 
   begun = @bytes_begun()
   if begun == @outbox.update.size { return }
-  if begun == 0 { @take_back_update() } else { @is_replaced = true }
+  if begun == 0 {
+    @take_back_update()  // Nothing has been sent, so no time is lost.
+  } else if @outbox_age <= max_age {
+    @is_replaced = true
+  }
 }
 
 // How much of the outbox's update is in frames that have started.
@@ -27,6 +31,7 @@ fn Node.bytes_begun(self) -> Int {
 // Empties the outbox, and counts its update's bytes among the unsent changes again.
 fn Node.take_back_update(edit self) {
   @mirror.mark_ranges(@outbox.update, edit @unsent)
+  @unsent_age = @outbox_age
   @outbox.clear()
   @is_replaced = false
 }

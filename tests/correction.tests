@@ -223,3 +223,66 @@ test "a correction that replaces the region that a joining node asked for still 
   expect ring.watch(1) == [1, 2] and ring.all_read(concat([[2], [1; 1023]]), 2)
   expect ring.traffic(0).frames == 9 + 3 + 9
 }
+
+test "a node that never stops correcting still reaches its readers within its delay bound" {
+  var ring = sending_ones(0)
+  pace = each(1, 40, 128)
+  bound = ring.delay_bound(0)
+
+  // Version v is published at tick pace * (v - 1).
+  while ring.now < 4 * bound {
+    ring.run(1)
+    expect ring.now < pace * ring.version(2, 0) + bound
+    if ring.now % pace == 0 {
+      ring.write(0, 0, u32(ring.now).le_bytes())
+      ring.correct(0)
+    }
+  }
+}
+
+test "nor does it keep a restarted node from coming back" {
+  var ring = sending_ones(0)
+  ring.kill(2)
+  ring.restart(2)
+  deadline = ring.recovery_bound()
+  while ring.is_joining(2) {
+    expect ring.now < deadline
+    ring.run(40)
+    ring.write(0, 0, u32(ring.now).le_bytes())
+    ring.correct(0)
+  }
+}
+
+// Has node 0 change a byte and correct after every tick, up to this one.
+fn Ring.correct_until(edit self, tick: Int) {
+  while @now < tick {
+    @run(1)
+    @write(0, 0, [@memory(0)[0] +% 1])
+    @correct(0)
+  }
+}
+
+test "corrections replace for as long as a frame and then the whole region could be on time" {
+  // The bound is 18 frames of 140 ticks, so that's until tick 1,120, when a frame begins.
+  var ring = sending_ones(0)
+  expect ring.delay_bound(0) == 18 * 140
+  (last, versions) = each((1120, 1), (1121, 2))
+  ring.correct_until(last)
+  expect ring.watch(2)[1..] == [1121, 1122][..versions]
+}
+
+test "the time for replacing begins again with a fresh update, and after a death" {
+  var ring = sending_ones(0)
+  ring.correct_until(1100)
+  if each(true, false) {
+    ring.kill(1)
+  } else {
+    ring.settle()
+    ring.fill(0, 2)
+    ring.publish(0)
+  }
+
+  before = ring.version(2, 0)
+  ring.correct_until(ring.now + 1100)
+  expect ring.watch(2) == [before, ring.version(0, 0)]
+}

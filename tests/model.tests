@@ -1,4 +1,5 @@
-// Holds the ring, after every tick, to a plain record of what was published and when.
+// Holds the ring, after every tick, to a plain record of what was published and when. The record
+// doesn't tell a correction from a publish, since both have the same versions and deadlines.
 import mirrorring { Options, Ring }
 import random
 
@@ -29,8 +30,13 @@ type Trial {
 
   // When the deadlines that hold even during a recovery count from.
   purged_at: Int = 0,
+
+  // The chance that a publish is made as a correction, and what decides each.
+  correcting: F64,
+  coin: random.Rng,
 }
 
+// Each test runs with no corrections, with some, and with nothing else.
 fn Trial.new(sizes: [Int], options: Options) -> Trial {
   regions = List.filled_by(sizes.size, node => {
     zeros = List.filled(sizes[node], u8(0))
@@ -48,6 +54,8 @@ fn Trial.new(sizes: [Int], options: Options) -> Trial {
     live: List.filled_by(sizes.size, node => node),
     alive_since: List.filled(sizes.size, 0),
     seen: List.filled(sizes.size, List.filled(sizes.size, 0)),
+    correcting: each(0.0, 0.2, 1.0),
+    coin: random.new(u32(sizes.sum())),
   }
 }
 
@@ -63,7 +71,8 @@ fn Trial.publish(edit self, node: Int) {
     region.updates.push(Update { bytes: region.draft, published_at: @ring.now })
   }
 
-  expect @ring.publish(node) == region.updates.size - 1
+  version = if @coin.chance(@correcting) { @ring.correct(node) } else { @ring.publish(node) }
+  expect version == region.updates.size - 1
 }
 
 fn Trial.kill(edit self, node: Int) {
