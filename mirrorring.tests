@@ -311,6 +311,7 @@ fn PlainRing.tick(edit self) {
 
 test "running a lap at a time is the same as moving one word at a time" (seed: u32) {
   var rng = random.new(seed)
+  has_corrections = each(false, true)
   count = 1 + rng.below(5)
   link_delay = 1 + rng.below(12)
   frame_words = 2 + rng.below(8)
@@ -331,9 +332,14 @@ test "running a lap at a time is the same as moving one word at a time" (seed: u
       offset = rng.below(100)
       bytes = rng.bytes(rng.below(101 - offset))
       ring.write(id, id * 100 + offset, bytes)
-      ring.publish(id)
       node.write(offset, bytes)
+      version = node.mirror.versions[id]
       node.publish()
+      if not has_corrections or rng.chance(0.3) {
+        ring.publish(id)
+      } else if ring.correct(id) > version {
+        node.replace_update(ring.max_age_to_replace(id))
+      }
     }
 
     if plain.nodes[id] is none and rng.chance(0.5) {

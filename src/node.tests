@@ -92,3 +92,19 @@ test "a restarted node's frame isn't joined on to one from its earlier life" {
   _ = reader.output(two_frames(2))
   expect reader.mirror.bytes == [2; 16]
 }
+
+test "a request's wait counts even while the node is joining, and a death starts it again" {
+  var node = if each(false, true) { restarted_node() } else { new_node(0) }
+  if not node.is_joining() {
+    // With an update in the outbox, the whole region has to wait.
+    node.write(0, [7])
+    node.publish()
+  }
+
+  _ = node.output([Word.idle; 16])
+  node.answer_request()
+  _ = node.output([Word.idle; 30])
+  expect node.unsent_age == 30
+  _ = node.output([Word.purge(Route { origin: 2 })])
+  expect node.unsent_age == 0
+}

@@ -1,5 +1,5 @@
 // Corrections, which replace an update that's still going out.
-import mirrorring { Ring, Traffic }
+import mirrorring { Options, Ring, Traffic }
 
 fn Ring.fill(edit self, node: Int, byte: u8) {
   region = @region(node)
@@ -285,4 +285,88 @@ test "the time for replacing begins again with a fresh update, and after a death
   before = ring.version(2, 0)
   ring.correct_until(ring.now + 1100)
   expect ring.watch(2) == [before, ring.version(0, 0)]
+}
+
+// Node 1 keeps these long links full, so node 0 gets one frame in each lap, as its bound supposes.
+fn saturated_ring() -> Ring {
+  var ring = Ring.new([8, 30_000, 0], Options { link_delay: 100, frame_words: 2, buffer_words: 2 })
+  ring.fill(1, 1)
+  ring.publish(1)
+  ring.run(600)
+  ring
+}
+
+test "on a saturated ring, no update is late for coming before or after a correction" {
+  bound = saturated_ring().delay_bound(0)
+  var slowest = 0
+  for correct_at in 1..2000 by 37 {
+    for (earlier, later) in [(0, 5), (5, 5), (0, 320)] {
+      var ring = saturated_ring(), published_at = List<Int>(), tick = 0
+      while tick <= correct_at + later or ring.version(2, 0) < published_at.size {
+        if [0, earlier, correct_at, correct_at + later].has(tick) {
+          ring.fill(0, u8(1 + published_at.size))
+          if tick == correct_at { ring.correct(0) } else { ring.publish(0) }
+          published_at.push(tick)
+        }
+
+        if published_at.get(ring.version(2, 0)) is some(since) {
+          slowest = max(slowest, tick + 1 - since)
+        }
+
+        ring.run(1)
+        tick += 1
+      }
+    }
+  }
+
+  // The bound is so nearly reached that one more lap would break it.
+  expect bound - 300 < slowest <= bound
+}
+
+test "a correction's frames are full, however short the replaced update's next would have been" {
+  // The first update has 16 words of data, and the second has 30.
+  var ring = Ring.new([224, 0, 0])
+  ring.write(0, 0, [1; 112])
+  ring.publish(0)
+  ring.run(5)
+  ring.fill(0, 2)
+  ring.correct(0)
+  ring.settle()
+  expect ring.all_read([2; 224], 2) and ring.traffic(0) == Traffic { frames: 3, words: 48 }
+}
+
+test "an update that hasn't started is replaced, even in a region with no time to start over" {
+  var ring = Ring.new([8, 0, 1024])
+  ring.fill(2, 5)
+  ring.publish(2)
+  ring.run(6)
+  for byte in 1..=10 {
+    ring.fill(0, u8(byte))
+    ring.correct(0)
+    ring.run(1)
+  }
+
+  expect ring.watch(1) == [0, 10]
+}
+
+test "what's published before a correction's first frame starts goes with it" {
+  var ring = Ring.new([1024, 1024, 0])
+  ring.fill(0, 7)
+  ring.publish(0)
+  ring.settle()
+  ring.kill(0)
+  ring.run(20)
+  ring.fill(1, 1)
+  ring.publish(1)
+
+  // The heir corrects in a frame of its own, and publishes in the dead region's next.
+  frames = ring.traffic(1).frames
+  while ring.traffic(1).frames == frames { ring.run(1) }
+  ring.fill(1, 2)
+  ring.correct(1)
+  ring.run(20)
+  ring.fill(1, 3)
+  ring.publish(1)
+  ring.settle()
+  expect ring.version(2, 1) == 3 and ring.traffic(1).frames == 9 + 1 + 9
 }
