@@ -277,6 +277,32 @@ pub fn Ring.publish(edit self, node: Int) -> ignorable Int fails Refusal {
 // The replaced changes are still due within `delay_bound`. Once they've waited for about half of
 // that, there may be no time to start over, and a correction is an ordinary publish.
 pub fn Ring.correct(edit self, node: Int) -> ignorable Int fails Refusal {
+  // It's refused, and changes what can be read, just as a publish does.
+  claim succeeds == (old self).is_alive(node)
+  claim if fails { identical(self, old self) }
+  claim @has_only_changed(node, old self) and @links == old @links
+  claim if succeeds {
+    Span { start, end } = @regions[node]
+    was = (old self).memory(node)
+    old @nodes[node] is some(writer) and @memory(node) == was[..start] + writer.draft + was[end..]
+  }
+
+  claim if succeeds {
+    result == @version(node, node)
+      and result == (old self).version(node, node) + Int(@memory(node) != (old self).memory(node))
+      and every owner in 0..@nodes.size {
+        owner == node or @version(node, owner) == (old self).version(node, owner)
+      }
+  }
+
+  // It cuts no frame short and leaves dead regions alone. With no change, it replaces nothing.
+  claim if succeeds {
+    old @nodes[node] is some(was)
+      and @nodes[node] is some(sender)
+      and sender.has_same_frames(was)
+      and if result == was.mirror.versions[node] { sender.has_same_update(was) }
+  }
+
   before = @version(node, node)
   version = @publish(node)
   if version > before { @live_node(node).replace_update(@max_age_to_replace(node)) }

@@ -7,6 +7,7 @@ import ./heir { Heir }
 import ./insertion { InsertionBuffer }
 import ./join { Join, answer_roll_call, write_roll_call }
 import ./mirror { Mirror, are_laid_out, marks_differences, read_version, turns_into }
+import ./ranges { byte_in_ranges }
 import ./routes {
   count_on, gain, gain_of_one, gain_of_unrouted, onward_route, route_of, same_routes,
 }

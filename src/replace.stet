@@ -9,10 +9,37 @@
 // more than `delay_bound` allows for.
 part of node
 
+// Whether this byte of the node's region is in the outbox's update, or among the unsent changes.
+spec fn Node.owes(self, offset: Size) -> Bool {
+  @unsent.is_marked(offset)
+    or (@outbox.update.size >= word_size
+      and byte_in_ranges(@outbox.update[word_size..], offset) is not none)
+}
+
+// The frame that's going out, the passing traffic and the dead nodes' regions are as they were.
+pub spec fn Node.has_same_frames(self, earlier: Node) -> Bool {
+  identical(@buffer, earlier.buffer)
+    and identical(@recovery, earlier.recovery)
+    and identical(@heir, earlier.heir)
+    and @is_recovery_frame == earlier.is_recovery_frame
+    and @traffic == earlier.traffic
+    and if @buffer.is_speaking() and not @is_recovery_frame { identical(@outbox, earlier.outbox) }
+}
+
+// The node's own update carries on as it would have.
+pub spec fn Node.has_same_update(self, earlier: Node) -> Bool {
+  identical(@outbox, earlier.outbox) and @is_replaced == earlier.is_replaced
+}
+
 // Has the unsent changes go in place of the update in the outbox, unless its last frame has
 // started. Nor does the node start over once a change has waited for more than `max_age` ticks.
 pub fn Node.replace_update(edit self, max_age: Int) {
   require not @unsent.is_empty()
+
+  claim @has_same_frames(old self)
+
+  // No change is forgotten, and none is added.
+  claim every offset: Size { @owes(offset) == (old self).owes(offset) }
 
   begun = @bytes_begun()
   if begun == @outbox.update.size { return }
@@ -30,6 +57,9 @@ fn Node.bytes_begun(self) -> Int {
 
 // Empties the outbox, and counts its update's bytes among the unsent changes again.
 fn Node.take_back_update(edit self) {
+  claim @outbox.update.is_empty()
+  claim every offset: Size { @unsent.is_marked(offset) == (old self).owes(offset) }
+
   @mirror.mark_ranges(@outbox.update, edit @unsent)
   @unsent_age = @outbox_age
   @outbox.clear()
@@ -37,6 +67,16 @@ fn Node.take_back_update(edit self) {
 }
 
 fn Node.load_correction(edit self) {
+  claim @mirror.describes(@outbox.update, @id)
+
+  // It will do for a reader that missed the replaced update, and for one that got an earlier try.
+  claim every missed: List<u8>, got: List<u8> {
+    if turns_into(old @outbox.update, missed, got) and (old self).can_update(got) {
+      turns_into(@outbox.update, missed, @mirror.region(@id))
+        and turns_into(@outbox.update, got, @mirror.region(@id))
+    }
+  }
+
   @take_back_update()
   @load_update()
 }
