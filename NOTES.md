@@ -30,7 +30,7 @@
    links after the latest death if that's later.
 10. Where nobody dies, once the ring is quiet, every node holds the same bytes and versions as if each
     correction had been an ordinary publish.
-11. Corrections cost a program that makes none nothing in timing, traffic or bounds.
+11. Corrections have no effect on the timing, traffic or bounds of a program that makes none.
 
 For a reader that has come back, 5 and 9 count from no earlier than when it became alive. A restart
 puts off 5, through `recovery_bound`, and never 9. An update that a correction replaces keeps its

@@ -35,12 +35,13 @@ demo/main.stet is a small driving simulator: `stet build demo/main.stet -o tmp/d
 | `Ring.new(region_sizes, options)` | Makes a node for each size. The regions lie end to end, and start as zeros. |
 | `write(node, address, bytes)` | Writes in the node's own region. Nobody sees it yet, not even that node. |
 | `publish(node)` | Makes the node's writes one update, and returns the region's version. |
+| `correct(node)` | Like `publish`, but replaces the update that the node is still sending. |
 | `memory(node)` | The whole array, as that node sees it. |
 | `version(reader, owner)` | Which version of the owner's region the reader has. |
 | `run(ticks)`, `settle()` | Lets time pass, for so many ticks or until the ring is quiet. |
 | `kill(node)` | Stops a live or joining node, and bypasses it. Joining nodes die with the last live one. |
 | `restart(node)` | Starts a dead node, which remembers nothing. It's joining until it has every region, and then it's alive. Its own region continues from the latest version that a survivor received. |
-| `delay_bound(owner)` | The most ticks from a `publish` until every live node has it, under any load. |
+| `delay_bound(owner)` | The most ticks from a `publish` or a `correct` until every live node has it, under any load. |
 | `recovery_bound()` | The most ticks from the latest death or restart until the live nodes agree on the dead nodes' regions, and every joining node is alive. Ask just after that event. |
 | `now`, `is_quiet`, `node_count()`, `region(node)`, `is_alive(node)`, `is_joining(node)`, `traffic(node)` | Describe the ring. |
 
@@ -54,6 +55,16 @@ whole of its own region, and that node's updates wait for the copy. They stay wi
 above, but those grow with the region. With a region of 1 MiB, one display's restart has held
 updates of 256 bytes for about 157,000 ticks instead of 60. A node has just one region, so give large
 tables to a different node.
+
+**Use `correct` when readers shouldn't see the update before it.** If the node hasn't started the last
+frame of the update that it's sending, it finishes the frame that it's in and sends the correction
+next, with that update's changes and any published since. Readers skip straight to its version. Even
+a small correction sends all of those changes from their start. One that changes no byte does nothing.
+
+A correction is an ordinary publish, and readers do see the earlier update, if that update's last
+frame has started. The same goes once its oldest change has waited for about half of `delay_bound`,
+since starting over could then make it late. That's 1,120 ticks for a region of 1 KiB on three nodes,
+and about 1.2 million for 1 MiB. So a node that keeps correcting can't freeze its readers.
 
 A call fails with a `Refusal`, and changes nothing, if its node doesn't exist, is dead or is still
 joining, or if it writes outside the node's region. A restart is refused if the node doesn't exist,
@@ -73,6 +84,8 @@ A link carries one word of 8 bytes in each tick. `Options` sets the rest:
 - **Updates.** Only bytes that changed are sent. Changes up to 8 bytes apart are merged, as that's the
   size of a range's header. An update is cut into frames, and a reader applies it with its last word.
   A node has one update on the ring at a time, and what it publishes meanwhile goes as the next one.
+- **Corrections.** As the node starts its next frame, the replaced update's bytes are counted as
+  changed again, and a new update begins. Its first frame makes readers drop the unfinished one.
 - **Sending.** A node starts a frame between passing frames, if its buffer has room for a word in
   each tick of that frame, and the traffic that waited for its last frame has gone. It removes its
   frames when they return, and the gaps that they leave drain its buffer.
@@ -111,6 +124,14 @@ The proofs are about calls that return. None says that an update arrives, or whe
   already missed 2^31 of its frames.
 - A mirror applies all of an update that's newer than what it has, and none of any other.
 
+**A correction loses nothing.**
+- It's accepted exactly when its node is alive, and changes what can be read and the version just as
+  a publish does. It changes no other node, and no word on a link.
+- The call leaves alone the frame that's going out, the passing traffic and an heir's copies. If it
+  changes no byte, it leaves the node's update alone too.
+- The update that's loaded in place of another gives exactly the owner's region, both to a reader that
+  missed the replaced one and to one that got it. That stage is proved by itself.
+
 **A restarted node starts from nothing.** These hold for the ring's own calls.
 - A restart is refused, changing nothing, for the first of its four reasons that applies. Otherwise
   the node is joining, and holds only zeros. No other node and no word on a link changes.
@@ -146,6 +167,8 @@ The proofs are about calls that return. None says that an update arrives, or whe
 - **That the stages of an update fit together.** That covers a node's use of its inbox and outbox,
   frames of several senders that alternate, purges and sending again. Above all, it isn't proved that
   every reader has one update before its owner loads the next.
+- **When a correction replaces an update,** that readers then skip that version, that corrections
+  never make an update late, and that the ring ends up as if they had been publishes.
 - **That the ring moves,** so that each word reaches each live node in turn, a frame's data stays with
   its head, and the ring goes quiet.
 - **That the stages of joining fit together:** that the roll call finds what the survivors have, that
@@ -156,11 +179,11 @@ The proofs are about calls that return. None says that an update arrives, or whe
   changes are merged exactly when they're that near.
 
 tests/model.tests checks every reader after every tick against a plain record of what was published,
-on random rings with random deaths and restarts. The merging, the buffer and the clock are each
-compared with a plain version too. The bounds are held to saturated rings, with large heirs and
-several dead regions. Other tests cover 66,000 updates in a row, versions up to 2^55, an update of
-over 65,536 frames, and a few bytes at offsets up to the end of the largest region. The programs in
-slow/ send all of that region after a death and after a restart, and are run by hand.
+on random rings with random corrections, deaths and restarts. The merging, the buffer and the clock
+are each compared with a plain version too. The bounds are held to saturated rings, with large heirs
+and several dead regions. Other tests cover 66,000 updates in a row, versions up to 2^55, an update
+of over 65,536 frames, and a few bytes at offsets up to the end of the largest region. The programs
+in slow/ send all of that region after a death, a restart and a correction, and are run by hand.
 
 ## What's checked at run time
 A live node panics if another sends it a newer version of its own region, or if an update is
