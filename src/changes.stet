@@ -116,6 +116,7 @@ pub fn Changes.drain(edit self, max_gap: Size) -> List<Span> {
       if covers(spans, at) { @has_mark_within(at, max_gap) }
     }
 
+    // The spans stay too far apart to merge, and the last ends before the next block begins.
     invariant every i in 1..spans.size { spans[i - 1].end + max_gap < spans[i].start }
     invariant if spans.size > 0 {
       index > 0 and spans[spans.size - 1].end <= (@blocks[index - 1] + 1) * block_size
