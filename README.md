@@ -63,8 +63,9 @@ a small correction sends all of those changes from their start. One that changes
 
 A correction is an ordinary publish, and readers do see the earlier update, if that update's last
 frame has started. The same goes once its oldest change has waited for about half of `delay_bound`,
-since starting over could then make it late. That's 1,120 ticks for a region of 1 KiB on three nodes,
-and about 1.2 million for 1 MiB. So a node that keeps correcting can't freeze its readers.
+since starting over could then make it late. So a node that keeps correcting can't freeze its
+readers. On three nodes with the default options, that limit is 1,120 ticks for a region of 1 KiB,
+and about 1.2 million for 1 MiB.
 
 A call fails with a `Refusal`, and changes nothing, if its node doesn't exist, is dead or is still
 joining, or if it writes outside the node's region. A restart is refused if the node doesn't exist,
