@@ -101,78 +101,82 @@ A link carries one word of 8 bytes in each tick. `Options` sets the rest:
   has caught up, it's alive. A death makes it start again.
 
 ## What's proved
-The proofs are about calls that return. None says that an update arrives, or when.
+Each rule below is about one call or one step, and only if it returns. It's only tested that the steps
+fit together, so no proof says that an update reaches a reader, that it's whole when it does, or when.
 
-**Only an owner changes its region.** These hold for the ring's own calls.
+**Only an owner changes its region.** It's proved that no other node can change the owner's own copy.
+That the other copies hold only what the owner published is tested.
 - Regions have the sizes that were asked for, and don't overlap. With the default options, every
   ring within the limits on nodes and regions is accepted.
-- A write is accepted exactly when its node is alive and it's inside that node's region. It goes to
-  that node's draft, and changes nothing that any node can read.
-- A publish puts the whole draft in the node's own copy of its own region, and changes nothing else
+- A write is accepted exactly when its node is alive and it's inside that node's region. It changes
+  nothing that any node can read.
+- A publish puts all of the node's writes in its own copy of its region, and changes nothing else
   that any node can read. The version goes up by one exactly when a byte changed.
 - Killing a node changes no other node, unless it was the last live one. Then all are dead.
-- As the ring runs, a live node stays alive, none of its versions goes down, and none of its regions
-  changes without the version going up. Its own region doesn't change at all, though that rests on a
-  check at run time.
+- As the ring runs, a live node stays alive, none of its versions goes down, and no region that it
+  reads changes without its version going up. Its own region doesn't change at all, though that rests
+  on a check at run time.
 
-**Readers see all of an update or none of it.** Each stage is proved by itself.
-- Every byte that a publish changes is marked to be sent, and later publishes keep those marks.
-- The update that a node loads has every marked byte. Applied to an older copy that differs only in
-  those bytes, it gives exactly the owner's region and version. An update of a dead node's region
-  does that for any older copy. Neither is longer than an update of the whole region.
-- If gaps replace any of an update's words, an inbox hands over nothing, and otherwise it hands over
-  exactly what was sent. That's for one sender's words, taken one at a time, and an inbox that hasn't
-  already missed 2^31 of its frames.
-- A mirror applies all of an update that's newer than what it has, and none of any other.
+**Readers see all of an update or none of it.** Four steps are proved.
+- Every byte that a publish changes is noted as unsent, and later publishes don't forget it.
+- An update has all the unsent bytes. It turns an older copy that differs only in those bytes into
+  exactly the owner's region and version. An update of a dead node's region does that for any older
+  copy. Neither is longer than an update of the whole region.
+- An update is put together from its frames exactly as it was sent, or not at all if any word is lost.
+  That's for one sender's words, taken one at a time, and a reader that hasn't already missed 2^31 of
+  its frames.
+- A reader applies all of an update that's newer than its copy, and none of any other.
 
-**A correction loses nothing.**
-- It's accepted exactly when its node is alive, and changes what can be read and the version just as
-  a publish does. It changes no other node, and no word on a link.
-- The call leaves alone the frame that's going out, the passing traffic and an heir's copies. If it
-  changes no byte, it leaves the node's update alone too.
-- The update that's loaded in place of another gives exactly the owner's region, both to a reader that
-  missed the replaced one and to one that got it. That stage is proved by itself.
+**A correction loses nothing.** The call is proved, and so is the step that replaces an update.
+- A correction is accepted exactly when its node is alive, and changes what can be read and the
+  version just as a publish does. It changes no other node, and no word on a link.
+- It leaves alone the frame that's going out, the passing traffic and any dead node's region that's
+  being sent. If it changes no byte, it leaves the node's own update alone too.
+- An update that replaces another gives exactly the owner's region, whether or not the reader got the
+  replaced one.
 
-**A restarted node starts from nothing.** These hold for the ring's own calls.
-- A restart is refused, changing nothing, for the first of its four reasons that applies. Otherwise
-  the node is joining, and holds only zeros. No other node and no word on a link changes.
+**A restarted node starts from nothing.**
+- A restart is refused, and changes nothing, if the node doesn't exist, is alive or is joining, or if
+  no node is alive. Otherwise the node is joining, and holds only zeros. No other node and no word on
+  a link changes.
 - A node that isn't alive can't be read, written or published from, and the ring isn't quiet while
   one is joining.
-- As the ring runs, a joining node's draft stays equal to its copy of its own region, so it comes
-  back with no unpublished writes.
+- A node comes back with no unpublished writes.
 
-**It only uses what's safe.** Each stage is proved by itself.
-- Answering a roll call raises each word to the node's version of that region, and never lowers one.
-- A joining node applies a whole region to any older copy, and then has exactly the sender's. It
-  applies changes only if its roll call is back, and its copy is as new as any that it has heard of.
-- The step that makes it alive needs the same of every region.
-- Once a node has answered a request, its next update will do for any copy of its region, if it has
-  ever published one.
+**A joining node catches up before it's alive.** Four steps are proved.
+- A node that answers a roll call raises each version in it to its own, and never lowers one.
+- A joining node that gets a newer whole region then has exactly the sender's copy. It applies a part
+  of a region only if its roll call is back, and its copy is the newest that it has heard of.
+- The step that makes it alive waits for the roll call, and for the newest version that it has heard
+  of for every region.
+- Once a node has answered a joining node's request, its next update will bring any copy of its region
+  up to date, if it has ever published.
 
 **Passing traffic has room.**
 - An insertion buffer lets a frame start only if there's room for all that might arrive meanwhile.
-  It never overflows, and words leave it in order, with none lost except to a purge.
-- As a node transmits, as many passing words go out or wait in its buffer as came in or were waiting.
+  It never overflows, and words leave it in order. Only the purge after a death loses any.
+- While a node sends, as many passing words go out or wait in its buffer as came in or were waiting.
 
-**No frame circles forever.**
-- A node that isn't bypassed passes on only the heads and purges that the removal rule allows, each
-  at most once. It loses none of those unless a purge arrives.
-- By that rule, a sender never passes on its own frame, and any frame is passed on fewer times than
-  there are nodes, whichever of them die. No other node removes it on its first lap.
-- When `is_quiet` is true, no word is on a link or in a buffer, and no live node has a published
-  change to send or an update in its outbox.
+**No frame circles forever.** This is proved of frames' heads, and of purges.
+- The rule for removing them never lets a sender pass on its own. It lets each be passed on fewer
+  times than there are nodes, whichever of them die. No other node removes one on its first lap.
+- A live node follows that rule. It passes on what the rule allows just once, and loses none of it
+  unless a purge arrives. That a joining node does the same is only tested.
+
+**A quiet ring has nothing left to send.** When `is_quiet` is true, no word is on a link or in a
+buffer, and no live node has a published change that's unsent or still on its way.
 
 **Asking for a bound never panics,** on any ring that was accepted.
 
 ## What's only tested
-- **That the stages of an update fit together.** That covers a node's use of its inbox and outbox,
-  frames of several senders that alternate, purges and sending again. Above all, it isn't proved that
-  every reader has one update before its owner loads the next.
+- **That the steps of an update fit together.** That covers how a node calls them, frames of several
+  senders that alternate, purges and sending again. Above all, it isn't proved that every reader has
+  one update before its owner sends the next.
 - **When a correction replaces an update,** that readers then skip that version, that corrections
   never make an update late, and that the ring ends up as if they had been publishes.
 - **That the ring moves,** so that each word reaches each live node in turn, a frame's data stays with
   its head, and the ring goes quiet.
-- **That the stages of joining fit together:** that the roll call finds what the survivors have, that
+- **That the steps of joining fit together:** that the roll call finds what the survivors have, that
   the node gets it all and becomes alive, and that no version ever stands for two sets of bytes.
 - **That both bounds are long enough,** that an update takes at most twice its bound during a
   recovery, and that the survivors agree.
