@@ -57,3 +57,59 @@ README.md or NOTES.md allows each of these, but they could hurt.
 - 256 nodes that all correct, and then all but one die and come back, with frames of 2, 16 and 256.
 - The largest region, by test/largest_region.stet and slow/large_correction.stet.
 - README.md's example, from another project that added the package.
+
+## 2027-01-07, second review, of commit 5cbc805
+Two more bugs, both when two nodes join at once. The two above are still open, as the code hasn't
+changed. I saw no torn update, lost byte or panic.
+
+### Bugs
+**1. A restarted node can still be joining when `recovery_bound` has passed.** I built this input to
+press the bound. It needs long links, a full ring and close timing, and no random ring came upon it.
+- Input: seven regions of 4,784 bytes and then one of 4,600, with a `link_delay` of 500. Nodes 5, 6 and
+  7 fill their regions with 1s and publish. Settle, and kill 5 and then 6. Count ticks from there,
+  with `run(100)` between the steps.
+  - At 8,000, restart node 5. At 9,000, restart node 6, and `recovery_bound()` is 710,944.
+  - From 9,000, nodes 0 to 4 take turns of 160,000 ticks. Every 100 ticks, the one whose turn it is
+    fills its region and corrects, with 1s and 2s alternately.
+  - At 16,000, node 7 writes 2s to all but the last byte of its region, and publishes.
+- Right answer: node 6 is alive within 710,944 ticks of its restart, as no death or restart follows.
+  That's rule 8 in NOTES.md, and README.md's line on `recovery_bound`.
+- Seen: node 5 is alive after 631,000 ticks, but node 6 only after 788,800, which is 11% late. So a
+  caller that runs for the bound and then reads, as README.md's example does, finds it still joining.
+  With `publish` in place of `correct`, it's alive after 16,400.
+
+**2. A node that has just joined along with another can't replace its update, however new that is.**
+- Input: `Ring.new([1048576, 1024, 0])`. Nodes 0 and 1 fill their regions with 1s and publish. Settle,
+  kill nodes 1 and 2, settle, and restart both. Call `run(1)` until node 1 is alive. It then fills its
+  region with 2s, which are wrong, and corrects, which returns 2. After 40 ticks it fills it with 3s
+  and corrects, which returns 3.
+- Right answer: no reader has version 2. Only two of that update's nine frames have started, and its
+  changes have waited 40 ticks. README.md gives 1,120 as the limit for this very region.
+- Seen: node 0 reads the 2s for 293 ticks, or for 17,503 if node 1's region is 64 KiB. It never does if
+  node 2 stays alive throughout. If the 2s come a tick later, or by `publish`, they aren't shown, but
+  the update that's going out still isn't replaced. With 64 KiB, the 3s then take about 34,950 ticks,
+  against about 8,750 when node 1 joins alone.
+
+### For the owner to decide
+- **Should displays that restart together share one copy of a region?** With regions of 1 MiB, 0, 0 and
+  0 bytes, a 256-byte update that was published 1,000 ticks after one display's restart took 138,929
+  ticks. When two restarted in the same tick, it took 278,705. That's within the bounds, but it's
+  nearly twice the figure in README.md's warning.
+- **Should a region that was never published be sent at all?** README.md says that it isn't needed. With
+  regions of 8 bytes, 1 MiB and 0, and nothing published, nodes 1 and 2 restarted together. A 1-byte
+  update that node 1 published 1,000 ticks after it was alive took 138,837 ticks. If node 1 restarts
+  alone, it takes 12.
+
+### What I tried
+- Rings built by hand to starve a joining node and its heir, since the first review's random ones never
+  took over 45% of `recovery_bound`. A node that keeps correcting can keep a long ring full.
+- Every history of three calls (kill, restart, both at once, publish or correct, by any node) on rings
+  of 3 and 4 nodes, with every pause of under 30 and 18 ticks before each. The same with four calls on
+  3 nodes and pauses of under 6. All 98 million passed the checks of tests/model.tests, at every tick.
+  Four searches with longer pauses were too large, and I stopped them.
+- About 36,000 random rings with links of 30 to 199 ticks, on which nodes published or corrected in
+  every frame for laps on end, among deaths and restarts. They passed the same checks.
+- The time of the calls that the first review didn't report on, with regions of 1 and 16 MiB: a million
+  reads, a region written backwards a byte at a time, a million scattered publishes during a large
+  update, joining a tick at a time, and 200 crashes in a row. Each took under half a second.
+  Restarting each of 256 nodes in turn took 15 s, which fits the words that are moved.
