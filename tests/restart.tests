@@ -293,3 +293,27 @@ test "all but one node of the largest ring come back together, with any size of 
     expect ring.memory(node) == concat([[1; 20], [2; 20], [3; 20], [4; 20]])
   }
 }
+
+test "two nodes that join together are alive in time, while the others keep the ring full" {
+  var ring = Ring.new(List.filled(7, 4784) + [4600], Options { link_delay: 500 })
+  for node in 5..8 { ring.put(node, List.filled(ring.region(node).size(), u8(1))) }
+  ring.settle()
+  ring.kill(5)
+  ring.kill(6)
+  ring.run(8000)
+  ring.restart(5)
+  ring.run(1000)
+  ring.restart(6)
+  bound = 710_944
+  expect ring.recovery_bound() >= bound
+
+  for tick in 0..bound by 100 {
+    speaker = tick / 160_000 % 5
+    ring.write(speaker, ring.region(speaker).start, [u8(1 + tick / 100 % 2); 4784])
+    ring.correct(speaker)
+    if tick == 7000 { ring.put(7, [2; 4599]) }
+    ring.run(min(100, bound - tick))
+  }
+
+  expect ring.is_alive(5) and ring.is_alive(6)
+}
