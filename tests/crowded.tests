@@ -1,0 +1,56 @@
+// Nodes that join a ring that's kept as full as the recovery bound supposes.
+import mirrorring { Options, Ring }
+import random
+
+const speakers = 6
+
+// Changes this many bytes at the start of the node's region.
+fn Ring.change(edit self, node: Int, size: Int) {
+  start = @region(node).start
+  @write(node, start, List.filled(size, @memory(node)[start] % 255 + 1))
+}
+
+// Runs until this tick, while the first nodes take turns to correct in every frame. On long links,
+// that leaves each other node about one frame in a lap.
+fn Ring.crowd_until(edit self, tick: Int) {
+  turn = @delay_bound(0) * 2 / 5
+  while @now < tick {
+    speaker = @now / turn % speakers
+    @change(speaker, 1000)
+    @correct(speaker)
+    @run(min(80, tick - @now))
+  }
+}
+
+test "however many nodes join a full ring together, each is alive in time" (seed: u32) {
+  var rng = random.new(seed)
+  (size, link_delay) = (2800, 150)
+  heir = speakers + [2, 2, 3][rng.below(3)]
+  sizes = List.filled(heir, size) + [size - rng.below(size / 10)]
+
+  // A roll call fits in one frame, or the heir would inherit its share of the ring.
+  frame_words = sizes.size + 1
+  var ring = Ring.new(sizes, Options { link_delay, frame_words, buffer_words: frame_words })
+  lap = link_delay * sizes.size
+  for node in speakers..=heir {
+    ring.change(node, sizes[node])
+    ring.publish(node)
+  }
+
+  // They restart as the heir is copying for their deaths. So one may overhear a copy that the next
+  // misses, and be alive long before it.
+  ring.settle()
+  for node in speakers..heir { ring.kill(node) }
+  ring.run(7 * lap / 4)
+  for node in speakers..heir {
+    ring.run(rng.below(lap / 2))
+    ring.restart(node)
+  }
+
+  deadline = ring.now + ring.recovery_bound()
+  ring.crowd_until(ring.now + 5 * lap / 4 + rng.below(lap / 2))
+  ring.change(heir, sizes[heir] - 1)
+  ring.publish(heir)
+  ring.crowd_until(deadline)
+  for node in speakers..heir { expect ring.is_alive(node) }
+}
