@@ -54,7 +54,8 @@ deadlines, and arrives as part of the correction.
 - A joining node isn't a survivor. If only joining nodes have an update when they learn of a death,
   the update is lost.
 - A dead node's heir, the next live node, knows that it's the heir within two laps of the links after
-  the latest death. The dead region's frames and the heir's own then take turns.
+  the latest death. The dead region's frames and the heir's own then take turns. An heir finishes a
+  copy that it has begun, even if that region's owner comes alive meanwhile.
 - A restarted node remembers nothing. Its traffic counts from zero, and includes what it sent to join.
 - Killing a joining node is a death like any other, and any death makes the joining nodes start again.
   If the last live node dies, they die with it.

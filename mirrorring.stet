@@ -439,7 +439,8 @@ pub fn Ring.recovery_bound(self) -> Int {
   if not has_joiner { return purging + copying }
 
   // A joining node waits one more lap, and then asks. The heirs begin again, and meanwhile each
-  // owner sends its whole region, which takes at most twice its delay bound.
+  // owner sends its whole region, which takes at most twice its delay bound. A node that comes
+  // alive before its heir begins on its region sends that itself, in the time that the heir had.
   purging + @links.size + @asking_bound + max(copying, 4 * longest)
 }
 

@@ -10,6 +10,9 @@ pub type Heir {
 
   // The version of each region that this node has sent around, or is sending.
   pub readonly copied: List<Int>,
+
+  // Whether a joining node has asked since the latest copy began, and so may have missed its start.
+  pub readonly is_copy_missed: Bool = false,
 }
 
 pub fn Heir.new(ring_size: RingSize) -> Heir { Heir { copied: List.filled(ring_size, 0) } }
@@ -40,11 +43,17 @@ pub spec fn Heir.has_copied_all(self, versions: [Int]) -> Bool {
   every ward in @wards { (versions.get(ward) else 0) <= (@copied.get(ward) else 0) }
 }
 
-pub fn Heir.begin_copy(edit self, owner: u8, version: Int) { @copied[owner] = version }
+pub fn Heir.begin_copy(edit self, owner: u8, version: Int) {
+  @copied[owner] = version
+  @is_copy_missed = false
+}
 
 pub fn Heir.forget_copy(edit self, owner: u8) { @copied[owner] = 0 }
 
-pub fn Heir.forget_copies(edit self) { @copied.fill(0) }
+pub fn Heir.forget_copies(edit self) {
+  @copied.fill(0)
+  @is_copy_missed = true
+}
 
 // Says that a ward is alive again. This node goes on answering for the others, even those before
 // that one, until the next purge shows each node who its wards are.

@@ -497,11 +497,12 @@ fn Node.load_update(edit self) {
   @outbox_age = replace(edit @unsent_age, 0)
 }
 
-// Drops a copy that the heir has forgotten, as soon as its frame is over, and loads the next.
+// Drops a copy whose start a joining node has missed, as soon as its frame is over, and loads the
+// next. A copy goes on if its owner comes alive, since another joining node may be waiting for it.
 fn Node.prepare_copy(edit self) {
-  if @recovery.update.first() is some(owner) {
-    is_forgotten = @recovery.kind is :region_copy and @heir.copied[owner] == 0
-    if not is_forgotten or (@is_recovery_frame and @buffer.is_speaking()) { return }
+  if not @recovery.is_empty() {
+    is_missed = @recovery.kind is :region_copy and @heir.is_copy_missed
+    if not is_missed or (@is_recovery_frame and @buffer.is_speaking()) { return }
     @recovery.clear()
   }
 
