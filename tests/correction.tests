@@ -370,3 +370,27 @@ test "what's published before a correction's first frame starts goes with it" {
   ring.settle()
   expect ring.version(2, 1) == 3 and ring.traffic(1).frames == 9 + 1 + 9
 }
+
+test "on a small region and a busy ring, a correction replaces for as long as was promised" {
+  var ring = Ring.new([128, 65_536, 65_536, 65_536])
+  limit = ring.delay_bound(0) / 2
+  expect ring.delay_bound(0) == 704
+  for node in 1..4 {
+    ring.fill(node, 1)
+    ring.publish(node)
+  }
+
+  for (ticks, byte) in [(100, 1), (1, 2)] {
+    ring.run(ticks)
+    ring.fill(0, u8(byte))
+    ring.publish(0)
+  }
+
+  waited = each(176, 177)
+  ring.run(waited)
+  ring.fill(0, 3)
+  expect ring.correct(0) == 3
+  reader = each(1..4)
+  expect ring.watch(reader).has(2) == (waited > limit)
+  expect ring.memory(reader)[..128] == [3; 128] and ring.version(reader, 0) == 3
+}
