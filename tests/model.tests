@@ -1,18 +1,28 @@
-// Holds the ring, after every tick, to a plain record of what was published and when. The record
-// doesn't tell a correction from a publish, since both have the same versions and deadlines.
+// Holds the ring, after every tick, to a plain record of what was published and when. A correction
+// has the same version and deadlines as a publish, and also keeps earlier versions from readers.
 import mirrorring { Options, Ring }
 import random
 
 data Update { bytes: List<u8>, published_at: Int }
 
+// A correction that came within the limit. A last frame that had already started has reached the
+// next node by `in_force_at`, and after that the next node gets no earlier version.
+data Correction { version: Int, in_force_at: Int }
+
 // `updates[v]` is version v of the region.
-data Region { start: Int, draft: List<u8>, updates: List<Update> }
+data Region {
+  start: Int,
+  draft: List<u8>,
+  updates: List<Update>,
+  corrections: List<Correction> = [],
+}
 
 // `readable[node]` has the versions that a node could read at the restart, if it has stayed alive.
 data Joiner { node: Int, readable: Map<Int, List<Int>> }
 
 type Trial {
   ring: Ring,
+  options: Options,
   lap_of_links: Int,
   regions: List<Region>,
   live: List<Int>,
@@ -49,6 +59,7 @@ fn Trial.new(sizes: [Int], options: Options) -> Trial {
 
   Trial {
     ring: Ring.new(sizes, options),
+    options,
     lap_of_links: sizes.size * options.link_delay,
     regions,
     live: List.filled_by(sizes.size, node => node),
@@ -67,12 +78,27 @@ fn Trial.write(edit self, node: Int, offset: Int, bytes: [u8]) {
 
 fn Trial.publish(edit self, node: Int) {
   edit region = @regions[node]
-  if region.draft != region.updates[region.updates.size - 1].bytes {
+  has_changed = region.draft != region.updates[region.updates.size - 1].bytes
+  if has_changed {
     region.updates.push(Update { bytes: region.draft, published_at: @ring.now })
   }
 
-  version = if @coin.chance(@correcting) { @ring.correct(node) } else { @ring.publish(node) }
+  is_correction = @coin.chance(@correcting)
+  version = if is_correction { @ring.correct(node) } else { @ring.publish(node) }
   expect version == region.updates.size - 1
+  if is_correction and has_changed and @is_within_limit(node) {
+    in_force_at = @ring.now + @options.frame_words + @options.link_delay
+    @regions[node].corrections.push(Correction { version, in_force_at })
+  }
+}
+
+fn Trial.next_node(self, node: Int) -> Int { (node + 1) % @regions.size }
+
+// Whether the oldest change that the next node lacks has waited no longer than the owner's limit.
+fn Trial.is_within_limit(self, owner: Int) -> Bool {
+  if @purged_at > 0 { return false }  // A node has died.
+  oldest = @regions[owner].updates[@seen[@next_node(owner)][owner] + 1]
+  @ring.now - oldest.published_at <= @ring.delay_bound(owner) / 2
 }
 
 fn Trial.kill(edit self, node: Int) {
@@ -82,6 +108,9 @@ fn Trial.kill(edit self, node: Int) {
   for edit joiner in @joining { _ = joiner.readable.swap_remove(node) }
   @agreed_at = @ring.now + @ring.recovery_bound()
   @purged_at = @ring.now + 2 * @lap_of_links
+
+  // An update whose last frame had started may now be sent again.
+  for edit region in @regions { region.corrections.clear() }
 
   // Live nodes are held to an earlier start than the ring promises, since the time that it allows
   // for an heir's own frames would hide a starved node.
@@ -146,6 +175,12 @@ fn Trial.tick(edit self) {
       version = @ring.version(reader, owner)
       expect memory[region.start..region.start + region.draft.size] == region.updates[version].bytes
       expect version >= @seen[reader][owner]
+      if version > @seen[reader][owner] and reader == @next_node(owner) {
+        expect region.corrections.all(
+          made => version >= made.version or @ring.now <= made.in_force_at
+        )
+      }
+
       @seen[reader][owner] = version
 
       if @live.has(owner) and region.updates.get(version + 1) is some(missing) {
