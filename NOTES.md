@@ -1,13 +1,7 @@
 # Notes
 
 ## Open questions about the spec
-- **May corrections keep replacing an update past its `delay_bound`?** Here they may not. A node that
-  corrected in every frame would never finish an update, so its readers would freeze and a restarted
-  node would never be alive, against rules 5, 8 and 9. So a correction is an ordinary publish if
-  starting over could break that bound under the heaviest load. That's once the oldest change in the
-  update has waited for about half of `delay_bound`.
-- **Can a correction replace an update that's being sent again after a death?** Here it can, until
-  the last frame of the new try starts. Some readers may already have the replaced version.
+None.
 
 ## Rules that must always hold
 1. A reader sees all of a published update or none of it, never an unpublished write, and never an
@@ -45,6 +39,11 @@ deadlines, and arrives as part of the correction.
   hasn't started. The node finishes the frame it's in, which counts in its traffic, and then sends the
   correction with all of that update's changes. What's published before the correction's first frame
   starts goes with it too.
+- Corrections never keep replacing an update past its `delay_bound`: `correction_limit` leaves time to
+  start over under the heaviest load.
+- A correction can replace an update that's being sent again after a death, until the last frame of
+  the new try starts. Some readers may already have the replaced version.
+- A correction returns only the version, and not whether it replaced anything.
 - A correction that changes no byte replaces nothing, and none replaces an heir's copy of a dead region.
 - A live node gives a joining one its region by sending all of it as its next update, and its later
   updates wait for that. A correction that replaces that update carries the whole region.

@@ -42,6 +42,7 @@ demo/main.stet is a small driving simulator: `stet build demo/main.stet -o tmp/d
 | `kill(node)` | Stops a live or joining node, and bypasses it. Joining nodes die with the last live one. |
 | `restart(node)` | Starts a dead node, which remembers nothing. It's joining until it has every region, and then it's alive. Its own region continues from the latest version that a survivor received. |
 | `delay_bound(owner)` | The most ticks from a `publish` or a `correct` until every live node has it, under any load. |
+| `correction_limit(owner)` | The most ticks that an update's oldest change can have waited, if `correct` is to be sure of replacing it. |
 | `recovery_bound()` | The most ticks from the latest death or restart until the live nodes agree on the dead nodes' regions, and every joining node is alive. Ask just after that event. |
 | `now`, `is_quiet`, `node_count()`, `region(node)`, `is_alive(node)`, `is_joining(node)`, `traffic(node)` | Describe the ring. |
 
@@ -61,11 +62,16 @@ frame of the update that it's sending, it finishes the frame that it's in and se
 next, with that update's changes and any published since. Readers skip straight to its version. Even
 a small correction sends all of those changes from their start. One that changes no byte does nothing.
 
-A correction is an ordinary publish, and readers do see the earlier update, if that update's last
-frame has started. The same goes once its oldest change has waited for about half of `delay_bound`,
-since starting over could then make it late. So a node that keeps correcting can't freeze its
-readers. On three nodes with the default options, that limit is 1,120 ticks for a region of 1 KiB,
-and about 1.2 million for 1 MiB.
+A correction replaces an update whose last frame hasn't started whenever that update's oldest change
+has waited no longer than `correction_limit(node)`. A change waits from the `publish` or `correct`
+that made it, even while it's behind an earlier update, and being replaced doesn't reset that. After
+a death, it waits from when its node learns of the death, which is within a lap of the links.
+
+Past the limit, starting over could make that change late, so only an update that hasn't started at
+all is replaced. Otherwise the correction is an ordinary publish, and readers do see the earlier
+update. So a node that keeps correcting can't freeze its readers. On three nodes with the default
+options, the limit is 0 for a region that fits in one frame, 1,120 ticks for 1 KiB, and 1,223,320 for
+1 MiB.
 
 A call fails with a `Refusal`, and changes nothing, if its node doesn't exist, is dead or is still
 joining, or if it writes outside the node's region. A restart is refused if the node doesn't exist,

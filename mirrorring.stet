@@ -83,6 +83,7 @@ pub type Ring {
   // The `transfer_bound` of each region.
   transfer_bounds: List<TransferTicks>,
   asking_bound: TransferTicks,
+  frame_bound: TransferTicks,
 
   // A node is none while it's dead.
   nodes: List<Node?>,
@@ -175,6 +176,7 @@ pub fn Ring.new(region_sizes: [Int], options: Options = Options {}) -> Ring fail
     regions,
     transfer_bounds,
     asking_bound: asking_bound(regions.size, options),
+    frame_bound: frame_bound(regions.size, options),
     nodes,
     links,
   }
@@ -274,8 +276,9 @@ pub fn Ring.publish(edit self, node: Int) -> ignorable Int fails Refusal {
 // with every change that's still to go, so readers skip the replaced version. A correction that
 // changes no byte does nothing.
 //
-// The replaced changes are still due within `delay_bound`. Once they've waited for about half of
-// that, there may be no time to start over, and a correction is an ordinary publish.
+// The replaced changes are still due within `delay_bound`. Once the oldest has waited for longer
+// than `correction_limit`, there may be no time to start over, and a correction is an ordinary
+// publish.
 pub fn Ring.correct(edit self, node: Int) -> ignorable Int fails Refusal {
   // It's refused, and changes what can be read, just as a publish does.
   claim succeeds == (old self).is_alive(node)
@@ -305,14 +308,8 @@ pub fn Ring.correct(edit self, node: Int) -> ignorable Int fails Refusal {
 
   before = @version(node, node)
   version = @publish(node)
-  if version > before { @live_node(node).replace_update(@max_age_to_replace(node)) }
+  if version > before { @live_node(node).replace_update(@correction_limit(node)) }
   version
-}
-
-// The longest that a change can have waited if its node is to start over. That leaves time for the
-// frame that's going out, and then for the whole region, since more may be published meanwhile.
-fn Ring.max_age_to_replace(self, node: Int) -> Int fails Refusal {
-  @delay_bound(node) - frame_bound(@nodes.size, @options) - @transfer_bounds[node]
 }
 
 // The whole array, as this node sees it now.
@@ -414,8 +411,20 @@ pub fn Ring.delay_bound(self, owner: Int) -> Int fails Refusal {
   claim never panics
 
   // The update may have to wait for the one before it. A correction only makes it start over while
-  // there's still time: see `max_age_to_replace`.
+  // there's still time: see `correction_limit`.
   2 * (@transfer_bounds.get(owner) else fail :no_such_node(owner))
+}
+
+// The most ticks that the oldest change in this node's update can have waited, if a correction is
+// to make the node start over. A change waits from its publish, or from when the node learned of
+// the latest death if that's later.
+pub fn Ring.correction_limit(self, owner: Int) -> Int fails Refusal {
+  claim never panics
+  claim if 0 <= owner < @nodes.size { succeeds } else { fails :no_such_node(_) }
+
+  // This leaves time for the frame that's going out, and then for the whole region, since more may
+  // be published meanwhile.
+  @delay_bound(owner) - @frame_bound - @transfer_bounds[owner]
 }
 
 // The most ticks from the latest death or restart until the live nodes agree on every dead node's

@@ -101,6 +101,7 @@ test "a node that doesn't exist is refused" {
   expect ring.version(node, 0) fails :no_such_node(_)
   expect ring.traffic(node) fails :no_such_node(_)
   expect ring.delay_bound(node) fails :no_such_node(_)
+  expect ring.correction_limit(node) fails :no_such_node(_)
 }
 
 test "a ring that couldn't work is refused" {
@@ -338,7 +339,7 @@ test "running a lap at a time is the same as moving one word at a time" (seed: u
       if not has_corrections or rng.chance(0.3) {
         ring.publish(id)
       } else if ring.correct(id) > version {
-        node.replace_update(ring.max_age_to_replace(id))
+        node.replace_update(ring.correction_limit(id))
       }
     }
 

@@ -265,7 +265,7 @@ fn Ring.correct_until(edit self, tick: Int) {
 test "corrections replace for as long as a frame and then the whole region could be on time" {
   // The bound is 18 frames of 140 ticks, so that's until tick 1,120, when a frame begins.
   var ring = sending_ones(0)
-  expect ring.delay_bound(0) == 18 * 140
+  expect ring.delay_bound(0) == 18 * 140 and ring.correction_limit(0) == 1120
   (last, versions) = each((1120, 1), (1121, 2))
   ring.correct_until(last)
   expect ring.watch(2)[1..] == [1121, 1122][..versions]
@@ -337,6 +337,7 @@ test "a correction's frames are full, however short the replaced update's next w
 
 test "an update that hasn't started is replaced, even in a region with no time to start over" {
   var ring = Ring.new([8, 0, 1024])
+  expect ring.correction_limit(0) == 0
   ring.fill(2, 5)
   ring.publish(2)
   ring.run(6)
@@ -371,10 +372,12 @@ test "what's published before a correction's first frame starts goes with it" {
   expect ring.version(2, 1) == 3 and ring.traffic(1).frames == 9 + 1 + 9
 }
 
-test "on a small region and a busy ring, a correction replaces for as long as was promised" {
+test "on a small region and a busy ring, a correction replaces up to its limit" {
   var ring = Ring.new([128, 65_536, 65_536, 65_536])
-  limit = ring.delay_bound(0) / 2
-  expect ring.delay_bound(0) == 704
+  limit = ring.correction_limit(0)
+  expect ring.delay_bound(0) == 704 and limit == 176
+  expect ring.correction_limit(4) fails :no_such_node(4)
+  expect ring.correction_limit(-1) fails :no_such_node(-1)
   for node in 1..4 {
     ring.fill(node, 1)
     ring.publish(node)

@@ -98,7 +98,7 @@ fn Trial.next_node(self, node: Int) -> Int { (node + 1) % @regions.size }
 fn Trial.is_within_limit(self, owner: Int) -> Bool {
   if @purged_at > 0 { return false }  // A node has died.
   oldest = @regions[owner].updates[@seen[@next_node(owner)][owner] + 1]
-  @ring.now - oldest.published_at <= @ring.delay_bound(owner) / 2
+  @ring.now - oldest.published_at <= @ring.correction_limit(owner)
 }
 
 fn Trial.kill(edit self, node: Int) {
