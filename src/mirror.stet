@@ -136,7 +136,7 @@ spec fn Mirror.has_header(self, update: [u8], owner: Int) -> Bool {
 }
 
 // The update so far is a header and whole ranges, whose bytes are those of this copy.
-spec fn Mirror.has_begun(self, update: [u8], owner: Int) -> Bool {
+pub spec fn Mirror.has_begun(self, update: [u8], owner: Int) -> Bool {
   @has_header(update, owner)
     and are_whole_ranges(update[update_header_size..])
     and ranges_fit(update[update_header_size..], @region(owner).size)
@@ -145,7 +145,7 @@ spec fn Mirror.has_begun(self, update: [u8], owner: Int) -> Bool {
     }
 }
 
-fn Mirror.begin_update(self, owner: u8, edit update: List<u8>) {
+pub fn Mirror.begin_update(self, owner: u8, edit update: List<u8>) {
   claim @has_begun(update, owner) and update.size == update_header_size
 
   update.clear()
