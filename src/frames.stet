@@ -26,6 +26,13 @@ pub fn Outbox.load(edit self, encode: fn(edit List<u8>), kind: Kind = :update) {
   @bytes_sent = 0
 }
 
+// For an update that's encoded as it goes, call this before each frame. `encode_until` has to bring
+// the update to the given size or else complete it, so that neither this frame nor the next is
+// taken for the last.
+pub fn Outbox.top_up(edit self, encode_until: fn(Size, edit List<u8>)) {
+  encode_until(@bytes_sent + 2 * @max_frame_size * word_size, edit @update)
+}
+
 // Returns none if everything has been sent.
 pub fn Outbox.next_frame_size(self) -> FrameSize? {
   if @words_unsent() > 0 { min(1 + @words_unsent(), @max_frame_size) } else { none }

@@ -8,6 +8,7 @@ import ./insertion { InsertionBuffer }
 import ./join { Join, answer_roll_call, write_roll_call }
 import ./mirror { Mirror, are_laid_out, marks_differences, read_version, turns_into }
 import ./ranges { byte_in_ranges }
+import ./replacement { Replacement }
 import ./routes {
   count_on, gain, gain_of_one, gain_of_unrouted, onward_route, route_of, same_routes,
 }
@@ -43,6 +44,9 @@ pub type Node {
   // Whether a correction will take the place of the rest of the update in `outbox`.
   is_replaced: Bool = false,
 
+  // What the update in `outbox` is encoded from, if it has replaced another.
+  replacement: Replacement,
+
   // The ticks that the oldest change in `outbox`, and the oldest in `unsent`, have waited. Like the
   // deadlines, they count from the publish or the request, or from the latest death.
   outbox_age: Int = 0,
@@ -76,6 +80,7 @@ pub fn Node.new(id: u8, regions: [Span], frame_size: FrameSize, buffer_size: Siz
     buffer: InsertionBuffer.new(buffer_size),
     outbox: Outbox.new(id, frame_size),
     recovery: Outbox.new(id, frame_size),
+    replacement: Replacement.new(regions[id].size()),
   }
 }
 
@@ -382,6 +387,7 @@ fn Node.transmit(edit self, edit words: [Word]) {
 
   if words.is_empty() { return }
   if @outbox.is_empty() and not @unsent.is_empty() and not @is_joining() { @load_update() }
+  if @is_replaced and @bytes_begun() == 0 { @load_correction() }
   if not (@recovery.is_empty() and @heir.wards.is_empty()) { @prepare_copy() }
   if not @outbox.is_empty() { @outbox_age += words.size }
   if not @unsent.is_empty() { @unsent_age += words.size }
@@ -421,7 +427,7 @@ fn Node.transmit(edit self, edit words: [Word]) {
       }
 
       if at == words.size { return }
-      if @is_replaced and not is_recovery { @load_correction() }
+      if not is_recovery { @prepare_own_frame() }
       @buffer.hold(words[at])
       words[at] = if is_recovery { @recovery.next_head(size) } else { @outbox.next_head(size) }
       @is_recovery_frame = is_recovery
@@ -494,6 +500,7 @@ fn Node.load_update(edit self) {
   }
 
   @outbox.load((edit update) => @mirror.encode_changes(@id, edit @unsent, edit update))
+  @replacement.clear()
   @outbox_age = replace(edit @unsent_age, 0)
 }
 

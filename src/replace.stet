@@ -6,7 +6,7 @@
 //
 // On a busy ring that tick can be a lap away. If the correction were loaded any sooner, an update
 // that's published meanwhile would wait for that lap as well as for all of the correction, which is
-// more than `delay_bound` allows for.
+// more than `delay_bound` allows for. An update that hasn't started is replaced in the next tick.
 part of node
 
 // Whether this byte of the node's region is in the outbox's update, or among the unsent changes.
@@ -43,11 +43,9 @@ pub fn Node.replace_update(edit self, max_age: Int) {
 
   begun = @bytes_begun()
   if begun == @outbox.update.size { return }
-  if begun == 0 {
-    @take_back_update()  // Nothing has been sent, so no time is lost.
-  } else if @outbox_age <= max_age {
-    @is_replaced = true
-  }
+
+  // If nothing has been sent, no time is lost.
+  if begun == 0 or @outbox_age <= max_age { @is_replaced = true }
 }
 
 // How much of the outbox's update is in frames that have started.
@@ -55,15 +53,12 @@ fn Node.bytes_begun(self) -> Int {
   @outbox.bytes_sent + if @is_recovery_frame { 0 } else { @buffer.words_to_speak * word_size }
 }
 
-// Empties the outbox, and counts its update's bytes among the unsent changes again.
-fn Node.take_back_update(edit self) {
-  claim @outbox.update.is_empty()
-  claim every offset: Size { @unsent.is_marked(offset) == (old self).owes(offset) }
+fn Node.prepare_own_frame(edit self) {
+  if @is_replaced { @load_correction() } else if not @replacement.is_empty() { @encode_ahead() }
+}
 
-  @mirror.mark_ranges(@outbox.update, edit @unsent)
-  @unsent_age = @outbox_age
-  @outbox.clear()
-  @is_replaced = false
+fn Node.encode_ahead(edit self) {
+  @outbox.top_up((size, edit update) => @replacement.encode_until(size, edit update))
 }
 
 fn Node.load_correction(edit self) {
@@ -77,6 +72,13 @@ fn Node.load_correction(edit self) {
     }
   }
 
-  @take_back_update()
-  @load_update()
+  // Only the first correction of an update goes through all of its ranges.
+  if @replacement.is_empty() { @mirror.mark_ranges(@outbox.update, edit @unsent) }
+  Span { start, end } = @mirror.regions[@id]
+  @replacement.start_over(@mirror.bytes[start..end], edit @unsent)
+  @outbox.clear()
+  @outbox.load((edit update) => @mirror.begin_update(@id, edit update))
+  @encode_ahead()
+  @unsent_age = 0
+  @is_replaced = false
 }
