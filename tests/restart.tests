@@ -317,3 +317,42 @@ test "two nodes that join together are alive in time, while the others keep the 
 
   expect ring.is_alive(5) and ring.is_alive(6)
 }
+
+test "a display that keeps crashing doesn't freeze a healthy one" {
+  var ring = Ring.new([1 << 20, 64, 0])
+  for step in 0..2000 {
+    if step > 0 and step % 100 == 0 { ring.reboot(2) }
+    ring.put(0, [u8(1 + step % 200); 256])
+    ring.run(1000)
+
+    // That version was published 101,000 ticks ago.
+    expect ring.version(1, 0) >= step - 99
+  }
+
+  ring.settle()
+  for reader in 0..3 {
+    expect ring.memory(reader)[..256] == [200; 256] and ring.version(reader, 0) == 2000
+  }
+}
+
+test "an update stops waiting for a copy when the joining node dies" {
+  var ring = Ring.new([1 << 20, 64, 0])
+  ring.put(0, List.filled(1 << 20, u8(1)))
+  ring.settle()
+  ring.kill(2)
+  ring.settle()
+  ring.restart(2)
+  ring.run(1000)
+  expect ring.put(0, [2; 256]) == 2
+  ring.run(1000)
+  ring.kill(2)
+  ring.run(1000)
+  expect ring.version(1, 0) == 2
+
+  ring.restart(2)
+  ring.settle()
+  expected = List.filled(256, u8(2)) + List.filled((1 << 20) - 256, u8(1))
+  for reader in 0..3 {
+    expect ring.memory(reader)[..1 << 20] == expected and ring.version(reader, 0) == 2
+  }
+}
