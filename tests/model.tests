@@ -15,6 +15,7 @@ data Region {
   draft: List<u8>,
   updates: List<Update>,
   corrections: List<Correction> = [],
+  corrected_at: Int = 0,
 }
 
 // `readable[node]` has the versions that a node could read at the restart, if it has stayed alive.
@@ -38,7 +39,8 @@ type Trial {
   recovered_at: Int = 0,
   agreed_at: Int = 0,
 
-  // When the deadlines that hold even during a recovery count from.
+  // The latest death, and when the deadlines that hold even during a recovery count from.
+  died_at: Int = 0,
   purged_at: Int = 0,
 
   // The chance that a publish is made as a correction, and what decides each.
@@ -86,6 +88,7 @@ fn Trial.publish(edit self, node: Int) {
   is_correction = @coin.chance(@correcting)
   version = if is_correction { @ring.correct(node) } else { @ring.publish(node) }
   expect version == region.updates.size - 1
+  if is_correction { region.corrected_at = @ring.now }
   if is_correction and has_changed and @is_within_limit(node) {
     in_force_at = @ring.now + @options.frame_words + @options.link_delay
     @regions[node].corrections.push(Correction { version, in_force_at })
@@ -107,6 +110,7 @@ fn Trial.kill(edit self, node: Int) {
   @joining.retain(joiner => joiner.node != node and not @live.is_empty())
   for edit joiner in @joining { _ = joiner.readable.swap_remove(node) }
   @agreed_at = @ring.now + @ring.recovery_bound()
+  @died_at = @ring.now
   @purged_at = @ring.now + 2 * @lap_of_links
 
   // An update whose last frame had started may now be sent again.
@@ -394,6 +398,47 @@ test "nodes that come back one after another all catch up, whatever the sizes" (
     if rng.chance(pace) and victims.pop() is some(node) { trial.restart(node) }
     trial.work_at_random(0.9, edit rng)
     trial.tick()
+  }
+
+  trial.finish()
+}
+
+// What was published before the latest death has to arrive within these ticks, not counting the
+// time that its owner chose to spend on corrections.
+fn Trial.expect_backlog_within(self, ticks: Int) {
+  for owner in @live {
+    region = @regions[owner]
+    if @ring.now < max(@purged_at, region.corrected_at) + ticks { continue }
+    for reader in @live {
+      missing = region.updates.get(@seen[reader][owner] + 1) else continue
+      expect missing.published_at >= @died_at
+    }
+  }
+}
+
+test "changes that wait at a death take no longer than if their regions were small" (seed: u32) {
+  var rng = random.new(seed)
+  (count, changed) = (3 + rng.below(2), 1 + rng.below(40))
+  frame_words = 3 + rng.below(3)
+  options = Options { link_delay: 1 + rng.below(3), frame_words, buffer_words: frame_words }
+  var trial = Trial.new(List.filled_by(count, _ => [changed, 4000][rng.below(2)]), options)
+  bound = 2 * Ring.new(List.filled(count, changed), options).delay_bound(0)
+  for _ in 0..8 {
+    load = [0.0, 0.02, 0.5][rng.below(3)]
+    busy_ticks = rng.below(200)
+    for tick in 0..rng.below([40, 200, 2 * bound][rng.below(3)]) {
+      for node in copy trial.live {
+        if tick < busy_ticks and rng.chance(load) {
+          trial.write(node, 0, rng.bytes(1 + rng.below(changed)))
+          trial.publish(node)
+        }
+      }
+
+      trial.tick()
+      trial.expect_backlog_within(bound)
+    }
+
+    trial.disturb(edit rng)
   }
 
   trial.finish()
