@@ -447,10 +447,14 @@ pub fn Ring.recovery_bound(self) -> Int {
   copying = if has_heir { 2 * resending } else { resending }
   if not has_joiner { return purging + copying }
 
-  // A joining node waits one more lap, and then asks. The heirs begin again, and meanwhile each
-  // owner sends its whole region, which takes at most twice its delay bound. A node that comes
+  // A joining node waits one more lap, and then asks. The heirs begin again. A node that comes
   // alive before its heir begins on its region sends that itself, in the time that the heir had.
-  purging + @links.size + @asking_bound + max(copying, 4 * longest)
+  asking = @links.size + @asking_bound
+
+  // Meanwhile each owner sends the changes that go first, and then its whole region. With
+  // corrections, each may take its delay bound. If it's an heir, those frames come in between.
+  supplying = 4 * longest + resending
+  purging + asking + max(copying, supplying)
 }
 
 // The most ticks that it takes to send a region and get it back, or none if that's too many.

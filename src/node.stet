@@ -1,5 +1,5 @@
 // One computer and its ring adapter. It knows of the others only by the words that reach it.
-part rejoin, replace
+part rejoin, replace, supply
 
 import ./changes { Changes, Span }
 import ./frames { Inbox, Outbox }
@@ -46,6 +46,17 @@ pub type Node {
 
   // What the update in `outbox` is encoded from, if it has replaced another.
   replacement: Replacement,
+
+  // If a joining node has asked for the region since a copy of it last began, how many ticks ago.
+  request_age: Int? = none,
+
+  // If `outbox` has such a copy, this is the update that it would have had otherwise.
+  without_copy: List<u8>? = none,
+
+  // The version of the region that every live node has, and the one that had been published at the
+  // latest death.
+  delivered_version: Int = 0,
+  version_at_death: Int = 0,
 
   // The ticks that the oldest change in `outbox`, and the oldest in `unsent`, have waited. Like the
   // deadlines, they count from the publish or the request, or from the latest death.
@@ -104,6 +115,7 @@ pub spec fn Node.has_only_received(self, earlier: Node) -> Bool {
 pub spec fn Node.has_nothing_left(self) -> Bool {
   @join is none
     and @outbox.update.is_empty()
+    and @request_age is none
     and @buffer.waiting().is_empty()
     and @recovery.update.is_empty()
     and @heir.has_copied_all(@mirror.versions)
@@ -169,10 +181,12 @@ pub fn Node.is_idle(self) -> Bool {
 
   not @is_joining()
     and @outbox.is_empty()
-    and @unsent.is_empty()
+    and not @has_next_update()
     and @buffer.size == 0
     and not @is_copying()
 }
+
+fn Node.has_next_update(self) -> Bool { @request_age is not none or not @unsent.is_empty() }
 
 // Whether a dead node's region is still to be sent, or still on its way around.
 pub fn Node.is_copying(self) -> Bool {
@@ -336,12 +350,22 @@ fn Node.end_message(edit self, head: Head) {
   if head.route.origin != @id {
     if head.kind is :request { @answer_request() }
   } else if head.kind is :update {
-    @outbox.confirm(head.serial)
+    @confirm_update(head.serial)
   } else {
     @recovery.confirm(head.serial)
   }
 
   @go_on_joining(head)
+}
+
+fn Node.confirm_update(edit self, serial: u32) {
+  if @outbox.is_empty() { return }
+  version = read_version(@outbox.update)
+  @outbox.confirm(serial)
+  if @outbox.is_empty() {
+    @delivered_version = version
+    @without_copy = none
+  }
 }
 
 // Returns the purge to send on at once, or a gap if it has been all the way around.
@@ -358,6 +382,7 @@ fn Node.receive_purge(edit self, route: Route) -> Word {
   // return, and those frames may now be lost, so on a busy ring it might never drain.
   @buffer.purge()
   @outbox.restart()
+  @stop_supplying()
   @outbox_age = 0
   @unsent_age = 0
   if @recovery.update.first() is some(owner) { @heir.forget_copy(owner) }
@@ -386,11 +411,12 @@ fn Node.transmit(edit self, edit words: [Word]) {
   claim @passing(words) == (old self).passing(old words)
 
   if words.is_empty() { return }
-  if @outbox.is_empty() and not @unsent.is_empty() and not @is_joining() { @load_update() }
+  if @outbox.is_empty() and @has_next_update() and not @is_joining() { @load_update() }
   if @is_replaced and @bytes_begun() == 0 { @load_correction() }
   if not (@recovery.is_empty() and @heir.wards.is_empty()) { @prepare_copy() }
   if not @outbox.is_empty() { @outbox_age += words.size }
   if not @unsent.is_empty() { @unsent_age += words.size }
+  if edit @request_age is some(age) { age += words.size }
 
   var at = 0
   while at < words.size {
@@ -502,6 +528,12 @@ fn Node.load_update(edit self) {
   @outbox.load((edit update) => @mirror.encode_changes(@id, edit @unsent, edit update))
   @replacement.clear()
   @outbox_age = replace(edit @unsent_age, 0)
+  if @take_request() is some(age) {
+    @outbox_age = max(@outbox_age, age)
+    @without_copy = @outbox.update
+    @outbox.clear()
+    @outbox.load((edit update) => @mirror.encode_region(@id, edit update))
+  }
 }
 
 // Drops a copy whose start a joining node has missed, as soon as its frame is over, and loads the

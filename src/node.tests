@@ -104,7 +104,7 @@ test "a request's wait counts even while the node is joining, and a death starts
   _ = node.output([Word.idle; 16])
   node.answer_request()
   _ = node.output([Word.idle; 30])
-  expect node.unsent_age == 30
+  expect node.request_age == 30
   _ = node.output([Word.purge(Route { origin: 2 })])
-  expect node.unsent_age == 0
+  expect node.request_age is none
 }

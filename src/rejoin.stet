@@ -1,4 +1,4 @@
-// How a restarted node joins the ring, and how the others help it.
+// How a restarted node joins the ring. supply.stet has how the others help it.
 //
 // 1. It stays bypassed until a whole lap has gone by without a purge. By then the frames of its
 //    earlier life have gone, and its heir knows of it.
@@ -78,8 +78,7 @@ fn Node.join_again(edit self) {
   if join.ticks_to_wait == 0 {
     @draft = List.filled(@draft.size, u8(0))
     @mirror = Mirror.new(@mirror.regions)
-    @unsent.clear()
-    @unsent_age = 0
+    @request_age = none
     @inbox = Inbox.new(@ring_size)
     @buffer.purge()
   }
@@ -102,29 +101,9 @@ fn Node.go_on_joining(edit self, head: Head) {
     @recovery.load((edit message) => message.put_le64(0), :request)
   } else if join.is_caught_up(@mirror.versions) {
     @join = none
+    @delivered_version = @mirror.versions[@id]
 
     // Even with no changes, this tells the heir that it no longer answers for this region.
     @load_update()
-  }
-}
-
-// A joining node needs whole regions, and has missed the start of any that's being sent.
-fn Node.answer_request(edit self) {
-  claim every held: List<u8> {
-    if (old self).can_update(held) { @can_update(held) }
-  }
-
-  // The next update will do for any copy of a region that has been published.
-  claim if @mirror.versions[@id] > 0 {
-    every held: List<u8> {
-      if held.size == @draft.size { @can_update(held) }
-    }
-  }
-
-  @heir.forget_copies()
-
-  // If this node is joining too, it may be alive and publishing before the other has its region.
-  if @mirror.versions[@id] > 0 or @is_joining() {
-    @unsent.mark(Span { start: 0, end: @draft.size })
   }
 }

@@ -73,11 +73,19 @@ fn Node.load_correction(edit self) {
   }
 
   // Only the first correction of an update goes through all of its ranges.
-  if @replacement.is_empty() { @mirror.mark_ranges(@outbox.update, edit @unsent) }
+  if @replacement.is_empty() {
+    @mirror.mark_ranges(@without_copy else @outbox.update, edit @unsent)
+  }
+
   Span { start, end } = @mirror.regions[@id]
   @replacement.start_over(@mirror.bytes[start..end], edit @unsent)
   @outbox.clear()
   @outbox.load((edit update) => @mirror.begin_update(@id, edit update))
+  if @take_request() is not none or @without_copy is not none {
+    @without_copy = @outbox.update
+    @replacement.widen(@mirror.bytes[start..end])
+  }
+
   @encode_ahead()
   @unsent_age = 0
   @is_replaced = false

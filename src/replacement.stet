@@ -10,6 +10,9 @@ pub type Replacement {
   spans: SpanSet,
   bytes: List<u8>,
 
+  // Whether the whole region goes as one range, in place of `spans`.
+  is_whole: Bool = false,
+
   // What's still to be encoded of the latest range, or none once the update is complete.
   rest: Span? = none,
 }
@@ -22,6 +25,7 @@ pub fn Replacement.is_empty(self) -> Bool { @spans.is_empty() }
 
 pub fn Replacement.clear(edit self) {
   @spans = SpanSet.new()
+  @is_whole = false
   @rest = none
 }
 
@@ -38,6 +42,23 @@ pub fn Replacement.start_over(edit self, region: [u8], edit changes: Changes) {
   @rest = Span { start: 0, end: 0 }
 }
 
+// Has the whole region go, until `narrow`. The region is as it was at the latest `start_over`.
+pub fn Replacement.widen(edit self, region: [u8]) {
+  if not @is_whole { @bytes.copy_from(region) }
+  @is_whole = true
+}
+
+// Goes back to the first range, and has only the changes go.
+pub fn Replacement.narrow(edit self) {
+  @is_whole = false
+  @rest = Span { start: 0, end: 0 }
+}
+
+fn Replacement.range_after(self, offset: Size) -> Span? {
+  if not @is_whole { return @spans.first_after(offset) }
+  if offset < @bytes.size { Span { start: 0, end: @bytes.size } } else { none }
+}
+
 // Goes on encoding until the update has this size or is complete. It starts as just its header.
 pub fn Replacement.encode_until(edit self, size: Size, edit update: List<u8>) {
   while @rest is some(rest) and update.size < size {
@@ -45,7 +66,7 @@ pub fn Replacement.encode_until(edit self, size: Size, edit update: List<u8>) {
       end = min(rest.end, rest.start + size - update.size)
       update.extend(@bytes[rest.start..end])
       @rest = Span { start: end, end: rest.end }
-    } else if @spans.first_after(rest.end) is some(span) {
+    } else if @range_after(rest.end) is some(span) {
       update.put_le32(u32(span.start))
       update.put_le32(u32(span.size()))
       @rest = span

@@ -272,10 +272,16 @@ test "while a node joins, the recovery bound covers its asking, and the heirs or
   // A lap of the links is 40 ticks, and a frame may take 200. The regions take 35 or 9 frames.
   asking = 3 * 40 + 3 * 200
   ring.reboot(3)
-  expect ring.recovery_bound() == asking + 4 * 35 * 200
+  expect ring.recovery_bound() == asking + (4 * 35 + 9) * 200
   ring.kill(1)
   ring.kill(2)
-  expect ring.recovery_bound() == asking + 2 * (35 + 35 + 9) * 200
+  expect ring.recovery_bound() == asking + (4 * 35 + 35 + 35 + 9) * 200
+
+  // With eight nodes, a lap is 80 ticks, and a frame may take 368.
+  ring = Ring.new([4096; 8], Options { link_delay: 10 })
+  for node in 2..8 { ring.kill(node) }
+  ring.restart(2)
+  expect ring.recovery_bound() == 3 * 80 + 3 * 368 + 2 * 6 * 35 * 368
 }
 
 test "all but one node of the largest ring come back together, with any size of frame" {
