@@ -397,3 +397,32 @@ test "on a small region and a busy ring, a correction replaces up to its limit" 
   expect ring.watch(reader).has(2) == (waited > limit)
   expect ring.memory(reader)[..128] == [3; 128] and ring.version(reader, 0) == 3
 }
+
+test "a node that has just joined along with another can replace its update" {
+  size = each(1024, 65_536)
+  var ring = Ring.new([1 << 20, size, 0])
+  for node in 0..2 {
+    ring.fill(node, 1)
+    ring.publish(node)
+  }
+
+  ring.settle()
+  for node in 1..3 { ring.kill(node) }
+  ring.settle()
+  for node in 1..3 { ring.restart(node) }
+  while not ring.is_alive(1) { ring.run(1) }
+  ring.fill(1, 2)
+  expect ring.correct(1) == 2
+  ring.run(40)
+  ring.fill(1, 3)
+  expect ring.correct(1) == 3
+  while not ring.is_quiet {
+    expect [0, 2].all(reader => ring.is_joining(reader) or ring.version(reader, 1) != 2)
+    ring.run(1)
+  }
+
+  for reader in 0..3 {
+    expect ring.memory(reader)[1 << 20..] == List.filled(size, u8(3))
+    expect ring.version(reader, 1) == 3
+  }
+}
