@@ -99,9 +99,15 @@ fn Trial.next_node(self, node: Int) -> Int { (node + 1) % @regions.size }
 
 // Whether the oldest change that the next node lacks has waited no longer than the owner's limit.
 fn Trial.is_within_limit(self, owner: Int) -> Bool {
-  if @purged_at > 0 { return false }  // A node has died.
-  oldest = @regions[owner].updates[@seen[@next_node(owner)][owner] + 1]
-  @ring.now - oldest.published_at <= @ring.correction_limit(owner)
+  reader = @next_node(owner)
+  if not @live.has(reader) or @ring.now < @purged_at { return false }
+  published_at = @regions[owner].updates[@seen[reader][owner] + 1].published_at
+
+  // The change may have joined an update that the reader has, but that's going again since a death.
+  may_be_resending =
+    @alive_since[owner] < @purged_at and published_at < @purged_at + @ring.delay_bound(owner)
+  since = if may_be_resending { @died_at } else { published_at }
+  @ring.now - since <= @ring.correction_limit(owner)
 }
 
 fn Trial.kill(edit self, node: Int) {
