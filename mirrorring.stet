@@ -432,24 +432,27 @@ pub fn Ring.correction_limit(self, owner: Int) -> Int fails Refusal {
 pub fn Ring.recovery_bound(self) -> Int {
   claim never panics
 
-  var resending = 0, longest = 0, has_heir = false, has_joiner = false
+  var resending = 0, longest = 0, has_heir = false, joiners = 0
   for node, ticks in @transfer_bounds {
     invariant 0 <= resending <= (node - Int(has_heir)) * max_transfer_ticks
 
     if @is_alive(node) { has_heir = true } else { resending += ticks }
-    if @is_joining(node) { has_joiner = true }
+    if @is_joining(node) { joiners += 1 }
     if @nodes[node] is not none { longest = max(longest, ticks) }
   }
 
   // A purge takes up to two laps. Then the heirs send the regions of those that aren't alive, and
   // each frame may have to wait for one of the heir's own.
   purging = 2 * @links.size
-  copying = if has_heir { 2 * resending } else { resending }
-  if not has_joiner { return purging + copying }
+  var copying = if has_heir { 2 * resending } else { resending }
+  if joiners == 0 { return purging + copying }
 
-  // A joining node waits one more lap, and then asks. The heirs begin again. A node that comes
-  // alive before its heir begins on its region sends that itself, in the time that the heir had.
+  // A joining node waits one more lap, and then asks, and the heirs begin again.
   asking = @links.size + @asking_bound
+
+  // A node that comes alive before its heir begins on its region sends that to the others itself.
+  // The heir had time to send it twice, but a correction may first cut short a third.
+  if joiners > 1 { copying += longest }
 
   // Meanwhile each owner sends the changes that go first, and then its whole region. With
   // corrections, each may take its delay bound. If it's an heir, those frames come in between.

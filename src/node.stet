@@ -48,6 +48,7 @@ pub type Node {
   replacement: Replacement,
 
   // If a joining node has asked for the region since a copy of it last began, how many ticks ago.
+  // That leaves out any in which this node was joining too.
   request_age: Int? = none,
 
   // If `outbox` has such a copy, this is the update that it would have had otherwise.
@@ -59,7 +60,8 @@ pub type Node {
   version_at_death: Int = 0,
 
   // The ticks that the oldest change in `outbox`, and the oldest in `unsent`, have waited. Like the
-  // deadlines, they count from the publish or the request, or from the latest death.
+  // deadlines, they count from the publish, or from the latest death. A copy that has no change
+  // takes the age of its request.
   outbox_age: Int = 0,
   unsent_age: Int = 0,
 
@@ -187,6 +189,10 @@ pub fn Node.is_idle(self) -> Bool {
 }
 
 fn Node.has_next_update(self) -> Bool { @request_age is not none or not @unsent.is_empty() }
+
+// Whether the outbox's update has a change, and isn't just a copy or the news that the node is
+// alive.
+fn Node.is_sending_changes(self) -> Bool { read_version(@outbox.update) > @delivered_version }
 
 // Whether a dead node's region is still to be sent, or still on its way around.
 pub fn Node.is_copying(self) -> Bool {
@@ -416,7 +422,7 @@ fn Node.transmit(edit self, edit words: [Word]) {
   if not (@recovery.is_empty() and @heir.wards.is_empty()) { @prepare_copy() }
   if not @outbox.is_empty() { @outbox_age += words.size }
   if not @unsent.is_empty() { @unsent_age += words.size }
-  if edit @request_age is some(age) { age += words.size }
+  if not @is_joining() and edit @request_age is some(age) { age += words.size }
 
   var at = 0
   while at < words.size {
@@ -529,7 +535,7 @@ fn Node.load_update(edit self) {
   @replacement.clear()
   @outbox_age = replace(edit @unsent_age, 0)
   if @take_request() is some(age) {
-    @outbox_age = max(@outbox_age, age)
+    if not @is_sending_changes() { @outbox_age = age }
     @without_copy = @outbox.update
     @outbox.clear()
     @outbox.load((edit update) => @mirror.encode_region(@id, edit update))

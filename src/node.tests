@@ -93,7 +93,7 @@ test "a restarted node's frame isn't joined on to one from its earlier life" {
   expect reader.mirror.bytes == [2; 16]
 }
 
-test "a request's wait counts even while the node is joining, and a death starts it again" {
+test "a request's wait counts only while the node is alive, and a death ends it" {
   var node = if each(false, true) { restarted_node() } else { new_node(0) }
   if not node.is_joining() {
     // With an update in the outbox, the whole region has to wait.
@@ -104,7 +104,7 @@ test "a request's wait counts even while the node is joining, and a death starts
   _ = node.output([Word.idle; 16])
   node.answer_request()
   _ = node.output([Word.idle; 30])
-  expect node.request_age == 30
+  expect node.request_age == if node.is_joining() { 0 } else { 30 }
   _ = node.output([Word.purge(Route { origin: 2 })])
   expect node.request_age is none
 }

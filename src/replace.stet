@@ -77,6 +77,9 @@ fn Node.load_correction(edit self) {
     @mirror.mark_ranges(@without_copy else @outbox.update, edit @unsent)
   }
 
+  age = replace(edit @unsent_age, 0)
+  if not @is_sending_changes() { @outbox_age = age }
+
   Span { start, end } = @mirror.regions[@id]
   @replacement.start_over(@mirror.bytes[start..end], edit @unsent)
   @outbox.clear()
@@ -87,6 +90,5 @@ fn Node.load_correction(edit self) {
   }
 
   @encode_ahead()
-  @unsent_age = 0
   @is_replaced = false
 }

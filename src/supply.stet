@@ -32,9 +32,10 @@ fn Node.stop_supplying(edit self) {
   @request_age = none
   @version_at_death = @mirror.versions[@id]
   changes = @without_copy.take() else return
+  has_changes = @is_sending_changes()
   @outbox.clear()
-  if read_version(changes) == @delivered_version {
-    @is_replaced = false  // It had no changes, so there's nothing left to replace.
+  if not has_changes {
+    @is_replaced = false
     return
   }
 

@@ -426,3 +426,12 @@ test "a node that has just joined along with another can replace its update" {
     expect ring.version(reader, 1) == 3
   }
 }
+
+test "a change that goes in a copy for a joining node has all of the limit, from its own publish" {
+  var ring = sending_ones(1000)
+  ring.kill(2)
+  ring.restart(2)
+  while ring.traffic(0).frames < 9 + 7 { ring.run(1) }
+  ring.correct_until(ring.now + 1 + ring.correction_limit(0))
+  expect ring.watch(1) == [1, ring.version(0, 0)]
+}

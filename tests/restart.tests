@@ -282,6 +282,8 @@ test "while a node joins, the recovery bound covers its asking, and the heirs or
   for node in 2..8 { ring.kill(node) }
   ring.restart(2)
   expect ring.recovery_bound() == 3 * 80 + 3 * 368 + 2 * 6 * 35 * 368
+  ring.restart(3)
+  expect ring.recovery_bound() == 3 * 80 + 3 * 368 + (2 * 6 + 1) * 35 * 368
 }
 
 test "all but one node of the largest ring come back together, with any size of frame" {
