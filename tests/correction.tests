@@ -435,3 +435,30 @@ test "a change that goes in a copy for a joining node has all of the limit, from
   ring.correct_until(ring.now + 1 + ring.correction_limit(0))
   expect ring.watch(1) == [1, ring.version(0, 0)]
 }
+
+test "a death leaves the changes that were in a copy to go by themselves, corrected or not" {
+  var ring = Ring.new([65_536, 0, 0])
+  ring.write(0, 0, [1; 2000])
+  ring.publish(0)
+  ring.kill(2)
+  ring.restart(2)
+  ring.run(100)
+
+  // This waits for the first update, and then goes in the copy.
+  ring.write(0, 3000, [2])
+  version = ring.publish(0) + each(0, 1)
+  ring.run(1000)
+  if version == 3 {
+    ring.write(0, 5000, [3])
+    ring.correct(0)
+    ring.run(100)
+  }
+
+  expected = copy ring.memory(0)
+  ring.fill(0, 4)
+  ring.publish(0)
+  expect ring.version(1, 0) == 1
+  ring.kill(2)
+  ring.run(50)
+  expect ring.version(1, 0) == version and ring.memory(1) == expected
+}
