@@ -55,6 +55,9 @@ const max_transfer_ticks = 1 << 54
 
 type TransferTicks = Int where 0 <= it <= max_transfer_ticks
 
+// Asking takes at most 258 frames, and each takes under 2^42 ticks.
+type AskingTicks = Int where 0 <= it <= 258 << 42
+
 pub type Refusal =
   | no_such_node(Int)
   | dead(Int)
@@ -82,7 +85,7 @@ pub type Ring {
 
   // The `transfer_bound` of each region.
   transfer_bounds: List<TransferTicks>,
-  asking_bound: TransferTicks,
+  asking_bound: AskingTicks,
   frame_bound: TransferTicks,
 
   // A node is none while it's dead.
@@ -468,7 +471,7 @@ fn transfer_bound(region_size: Size, node_count: Size, options: Options) -> Tran
 
 // The most ticks for a roll call and a request to go around, and for an heir to end a frame of a
 // copy that it has to begin again.
-fn asking_bound(node_count: Size, options: Options) -> TransferTicks {
+fn asking_bound(node_count: Size, options: Options) -> AskingTicks {
   (node_count.ceil_div(options.frame_words - 1) + 2) * frame_bound(node_count, options)
 }
 

@@ -3,6 +3,7 @@ import ./src/changes { Changes }
 import ./src/frames { Inbox, Outbox }
 import ./src/join { Join }
 import ./src/mirror { Mirror, marks_differences }
+import ./src/replacement { Replacement }
 import ./src/wire { RingSize, Route, Word, links_between, stream_of, word_size }
 
 // Follows a frame or a purge that meets these nodes in turn, and counts those that pass it on. They
@@ -46,6 +47,39 @@ pub fn send_changes(sender: Mirror, owner: u8, edit unsent: Changes, edit reader
   var update = List<u8>()
   sender.encode_changes(owner, edit unsent, edit update)
   reader.apply(update)
+}
+
+// Sends a replacement that's encoded `step` bytes at a time, to a reader that it will do for.
+pub fn send_replacement(
+  sender: Mirror,
+  owner: u8,
+  edit replacement: Replacement,
+  step: Size,
+  edit reader: Mirror,
+) -> List<u8> {
+  require owner < sender.regions.size, reader.regions == sender.regions
+  require reader.versions[owner] < sender.versions[owner], step > 0
+  proved require replacement.is_at_start()
+  proved require replacement.turns_into(reader.region(owner), sender.region(owner))
+    or (replacement.is_whole and replacement.bytes == sender.region(owner))
+
+  claim sender.describes(result, owner)
+  claim reader.region(owner) == sender.region(owner)
+    and reader.versions[owner] == sender.versions[owner]
+
+  var update = List<u8>(), size = 0
+  sender.begin_update(owner, edit update)
+  spec header = update
+  while update.size >= size {
+    invariant replacement.has_encoded(update) and update.starts_with(header)
+    invariant update.size >= size or replacement.is_complete()
+
+    size = update.size + step
+    replacement.encode_until(size, edit update)
+  }
+
+  reader.apply(update)
+  update
 }
 
 // Sends a dead node's region to a reader that has any older version of it.

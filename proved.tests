@@ -27,3 +27,17 @@ test "an update that has lost a word arrives when it's sent again" {
   outbox.restart()
   expect send_in_frames(edit outbox, edit inbox, []).updates == [update]
 }
+
+test "a replacement reaches a reader, with just the changes or with the whole region" {
+  regions = lay_out([2, 30])
+  var sender = Mirror.new(regions), reader = Mirror.new(regions)
+  var written = Changes.new(30), unsent = Changes.new(30), replacement = Replacement.new(30)
+  region = concat([[7], [0; 29]])
+  written.mark(Span { start: 0, end: 1 })
+  sender.publish(1, region, written, edit unsent)
+  replacement.start_over(region, edit unsent)
+  is_whole = each(false, true)
+  if is_whole { replacement.widen(region) }
+  update = send_replacement(sender, 1, edit replacement, each(1, 100), edit reader)
+  expect reader == sender and update.size == if is_whole { 48 } else { 24 }
+}

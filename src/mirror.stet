@@ -10,7 +10,7 @@ import ./changes { Changes, Span, covers }
 import ./ranges { are_whole_ranges, byte_in_ranges, range_header_size, ranges_fit, ranges_join }
 import ./wire { word_size }
 
-const update_header_size = 8
+pub const update_header_size = 8
 
 pub const max_region_size = 0xffff_ffff
 
@@ -128,7 +128,7 @@ pub spec fn Mirror.describes(self, update: [u8], owner: Int) -> Bool {
     and update.size / word_size <= max_update_words(@region(owner).size)
 }
 
-spec fn Mirror.has_header(self, update: [u8], owner: Int) -> Bool {
+pub spec fn Mirror.has_header(self, update: [u8], owner: Int) -> Bool {
   0 <= owner < @regions.size
     and update.size >= update_header_size
     and update[0] == owner

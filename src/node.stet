@@ -6,7 +6,7 @@ import ./frames { Inbox, Outbox }
 import ./heir { Heir }
 import ./insertion { InsertionBuffer }
 import ./join { Join, answer_roll_call, write_roll_call }
-import ./mirror { Mirror, are_laid_out, marks_differences, read_version, turns_into }
+import ./mirror { Mirror, are_laid_out, marks_differences, read_version, turns_into, version_of }
 import ./ranges { byte_in_ranges }
 import ./replacement { Replacement }
 import ./routes {
@@ -371,6 +371,7 @@ fn Node.confirm_update(edit self, serial: u32) {
   if @outbox.is_empty() {
     @delivered_version = version
     @without_copy = none
+    @replacement.clear()
   }
 }
 
@@ -523,16 +524,24 @@ inline fn pass_word(edit buffer: InsertionBuffer, edit words: [Word], at: Size) 
 }
 
 fn Node.load_update(edit self) {
-  require @outbox.is_empty()
+  require @outbox.is_empty(), @without_copy is none, @replacement.is_empty()
 
   // The update has all the unsent changes.
   claim @mirror.describes(@outbox.update, @id)
   claim every held: List<u8> {
-    if (old self).can_update(held) { turns_into(@outbox.update, held, @mirror.region(@id)) }
+    if (old self).can_update(held) { @sends(held, @mirror.region(@id)) }
+  }
+
+  // A request is kept until it's answered by an update that will do for any copy of the region.
+  claim if (old self).is_copy_due() {
+    every held: List<u8> {
+      if held.size == @draft.size { turns_into(@outbox.update, held, @mirror.region(@id)) }
+    }
+  } else {
+    @request_age == old @request_age
   }
 
   @outbox.load((edit update) => @mirror.encode_changes(@id, edit @unsent, edit update))
-  @replacement.clear()
   @outbox_age = replace(edit @unsent_age, 0)
   if @take_request() is some(age) {
     if not @is_sending_changes() { @outbox_age = age }

@@ -12,8 +12,16 @@ part of node
 // Whether this byte of the node's region is in the outbox's update, or among the unsent changes.
 spec fn Node.owes(self, offset: Size) -> Bool {
   @unsent.is_marked(offset)
+    or @replacement.has(offset)
     or (@outbox.update.size >= word_size
       and byte_in_ranges(@outbox.update[word_size..], offset) is not none)
+}
+
+// The outbox's update turns `before` into `after`, and so does what a death would leave of it.
+spec fn Node.sends(self, before: [u8], after: [u8]) -> Bool {
+  if not @replacement.is_empty() { return @replacement.turns_into(before, after) }
+  turns_into(@outbox.update, before, after)
+    and if @without_copy is some(changes) { turns_into(changes, before, after) }
 }
 
 // The frame that's going out, the passing traffic and the dead nodes' regions are as they were.
@@ -58,19 +66,33 @@ fn Node.prepare_own_frame(edit self) {
 }
 
 fn Node.encode_ahead(edit self) {
+  claim if (old @replacement).has_encoded(old @outbox.update) {
+    @replacement.has_encoded(@outbox.update)
+  }
+
+  claim @outbox.update.starts_with(old @outbox.update)
+
+  // The next frame is only the last if the update is complete.
+  claim @replacement.is_complete()
+    or @outbox.update.size - @outbox.bytes_sent > @outbox.max_frame_size * word_size
+
   @outbox.top_up((size, edit update) => @replacement.encode_until(size, edit update))
 }
 
 fn Node.load_correction(edit self) {
-  claim @mirror.describes(@outbox.update, @id)
+  claim @mirror.has_header(@outbox.update, @id) and @replacement.has_encoded(@outbox.update)
 
   // It will do for a reader that missed the replaced update, and for one that got an earlier try.
   claim every missed: List<u8>, got: List<u8> {
-    if turns_into(old @outbox.update, missed, got) and (old self).can_update(got) {
-      turns_into(@outbox.update, missed, @mirror.region(@id))
-        and turns_into(@outbox.update, got, @mirror.region(@id))
+    if (old self).sends(missed, got) and (old self).can_update(got) {
+      @replacement.turns_into(missed, @mirror.region(@id))
+        and @replacement.turns_into(got, @mirror.region(@id))
     }
   }
+
+  // It's a copy if it replaces one, or if one is due. A request is only forgotten for a copy.
+  claim if old @without_copy is not none or (old self).is_copy_due() { @replacement.is_whole }
+  claim @replacement.is_whole or @request_age == old @request_age
 
   // Only the first correction of an update goes through all of its ranges.
   if @replacement.is_empty() {

@@ -5,6 +5,11 @@
 // before the next copy, or a node that kept crashing would keep them from every reader.
 part of node
 
+// A joining node has asked, and every live node has what was published before the latest death.
+spec fn Node.is_copy_due(self) -> Bool {
+  @request_age is not none and @delivered_version >= @version_at_death
+}
+
 // A joining node needs whole regions, and has missed the start of any that's being sent.
 fn Node.answer_request(edit self) {
   claim every held: List<u8> {
@@ -29,6 +34,15 @@ fn Node.take_request(edit self) -> Int? {
 
 // Forgets the requests after a death, and leaves only the changes of a copy in the outbox.
 fn Node.stop_supplying(edit self) {
+  // Only a copy is touched, and none of its changes is lost.
+  claim if old @without_copy is none { identical(@outbox, old @outbox) }
+  claim if old @outbox.update.size >= word_size
+      and version_of(old @outbox.update) > @delivered_version {
+    every before: List<u8>, after: List<u8> {
+      if (old self).sends(before, after) and before != after { @sends(before, after) }
+    }
+  }
+
   @request_age = none
   @version_at_death = @mirror.versions[@id]
   changes = @without_copy.take() else return
