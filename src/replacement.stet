@@ -94,7 +94,6 @@ pub fn Replacement.start_over(edit self, region: [u8], edit changes: Changes) {
 
   spans = changes.drain(max_gap)
   for index, span in spans {
-    invariant @bytes.size == region.size and @spans.fits(region.size)
     invariant every at: Size {
       if (old @spans).has(at) or covers(spans[..index], at) { @spans.has(at) }
     }
@@ -140,12 +139,7 @@ pub fn Replacement.encode_until(edit self, size: Size, edit update: List<u8>) {
   claim update.starts_with(old update) and (update.size >= size or @is_complete())
   claim identical(self, Replacement { ..old self, rest: @rest })
 
-  while @rest is not none and update.size < size {
-    invariant if (old self).has_encoded(old update) { @has_encoded(update) }
-    invariant update.starts_with(old update)
-
-    @encode_more(size - update.size, edit update)
-  }
+  while @rest is not none and update.size < size { @encode_more(size - update.size, edit update) }
 }
 
 // Adds a range's header, or up to `limit` of its bytes, or the padding that ends the update.
