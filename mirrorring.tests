@@ -536,6 +536,23 @@ test "a dead region isn't sent again when another node dies" {
   expect before.words > 100 and ring.traffic(1) == before
 }
 
+test "a dead node's frame that comes around again doesn't make its heir begin again" {
+  for pause in 0..40 {
+    var ring = Ring.new([8000, 0, 0, 0], Options { link_delay: 10 })
+    ring.fill_region(0, 1)
+    ring.settle()
+    ring.fill_region(0, 2)
+    ring.run(100)
+
+    // The first death's purge may tell the heir of node 0 while that node's frames are still going.
+    ring.kill(2)
+    ring.run(pause)
+    ring.kill(0)
+    ring.settle()
+    expect ring.traffic(1).frames == 67
+  }
+}
+
 test "the recovery bound is two laps of the links, and twice each dead region" {
   var ring = Ring.new([1024, 0, 4096, 200], Options { link_delay: 10 })
   expect ring.recovery_bound() == 80

@@ -242,7 +242,7 @@ pub fn Node.run(edit self, edit words: [Word]) {
         proof gain_of_unrouted(old words, from, at, @id, @ring_size)
       }
       :head(head) => {
-        if head.kind is :update and @heir.wards.has(head.route.origin) {
+        if @shows_ward_alive(head) {
           @transmit_between(edit words, transmitted, at)
           transmitted = at
           @heir.release(head.route.origin)
@@ -277,6 +277,13 @@ pub fn Node.run(edit self, edit words: [Word]) {
   }
 
   @transmit_between(edit words, transmitted, words.size)
+}
+
+// A live node removes its own frames, so one that comes by again was sent before its sender died.
+fn Node.shows_ward_alive(self, head: Head) -> Bool {
+  head.kind is :update
+    and @heir.wards.has(head.route.origin)
+    and head.route.onward(@id, @ring_size) is not none
 }
 
 // A frame that has been all the way around is replaced by a gap.
