@@ -118,6 +118,8 @@ pub fn Replacement.start_over(edit self, region: [u8], edit changes: Changes) {
 
 // Has the whole region go, until `narrow`. The region is as it was at the latest `start_over`.
 pub fn Replacement.widen(edit self, region: [u8]) {
+  require region.size == @bytes.size
+
   if not @is_whole { @bytes.copy_from(region) }
   @is_whole = true
 }
