@@ -54,3 +54,30 @@ test "however many nodes join a full ring together, each is alive in time" (seed
   ring.crowd_until(deadline)
   for node in speakers..heir { expect ring.is_alive(node) }
 }
+
+test "a node joins a full ring in time, though its heir has changes waiting and corrects" (
+  seed: u32,
+) {
+  var rng = random.new(seed)
+  (joiner, heir, size) = (speakers, speakers + 1, 1500)
+  sizes = List.filled(speakers, size) + [1 + rng.below(size), size]
+  var ring = Ring.new(sizes, Options { link_delay: 150, frame_words: 9, buffer_words: 9 })
+  ring.change(joiner, sizes[joiner])
+  ring.publish(joiner)
+  for _ in 0..2 {
+    ring.crowd_until(ring.now + 3000)
+    ring.change(heir, size - 1)
+    ring.publish(heir)
+  }
+
+  ring.kill(joiner)
+  ring.restart(joiner)
+  deadline = ring.now + ring.recovery_bound()
+  correcting = [0.02, 0.1, 1.0][rng.below(3)]
+  while ring.is_joining(joiner) {
+    expect ring.now < deadline
+    ring.change(heir, size - 1)
+    if rng.chance(correcting) { ring.correct(heir) }
+    ring.crowd_until(min(ring.now + 1000, deadline))
+  }
+}
