@@ -1,7 +1,9 @@
 # Notes
 
 ## Open questions about the spec
-None.
+- **Should a death restart the wait that `correction_limit` limits?** It does, as the deadlines count
+  from the latest death too. So if one node corrects before the last frame of every try, and another
+  dies more often than that limit, the first one's readers get nothing until either stops.
 
 ## Rules that must always hold
 1. A reader sees all of a published update or none of it, never an unpublished write, and never an
@@ -18,13 +20,20 @@ None.
    bytes of it, and those are a whole update that its owner published.
 8. A restarted node is alive within `recovery_bound`, unless it's killed or no live node is left. It
    then has no region older than what any node that has stayed alive could read at the restart, and
-   its own continues from the latest version that any survivor received.
+   its own continues from the latest version that any survivor received. That holds however many
+   nodes join together, and whatever the others publish or correct.
 9. Another node's death or return never makes an update wait for that node's region to be copied. The
    update arrives within twice its `delay_bound`, counted from the publish, or from two laps of the
    links after the latest death if that's later.
 10. Where nobody dies, once the ring is quiet, every node holds the same bytes and versions as if each
     correction had been an ordinary publish.
 11. Corrections have no effect on the timing, traffic or bounds of a program that makes none.
+12. After any death, the changes that were waiting go out before a copy of their region begins again.
+    An update that's itself too large to cross between two deaths may still wait.
+13. A correction replaces an update whose last frame hasn't started whenever that update's oldest
+    change has waited no longer than `correction_limit`. Time spent joining doesn't count.
+14. The time that repeated corrections take follows the bytes that they change and the words that the
+    ring moves, and not the size of the update that they replace.
 
 For a reader that has come back, 5 and 9 count from no earlier than when it became alive. A restart
 puts off 5, through `recovery_bound`, and never 9. An update that a correction replaces keeps its
@@ -38,15 +47,17 @@ deadlines, and arrives as part of the correction.
 - A correction is a publish that also replaces the node's own update, if that update's last frame
   hasn't started. The node finishes the frame it's in, which counts in its traffic, and then sends the
   correction with all of that update's changes. What's published before the correction's first frame
-  starts goes with it too.
+  starts goes with it too. But if no frame of the update's latest try has started, it's replaced in the
+  next tick, and what's published after that waits.
 - Corrections never keep replacing an update past its `delay_bound`: `correction_limit` leaves time to
   start over under the heaviest load.
 - A correction can replace an update that's being sent again after a death, until the last frame of
   the new try starts. Some readers may already have the replaced version.
 - A correction returns only the version, and not whether it replaced anything.
 - A correction that changes no byte replaces nothing, and none replaces an heir's copy of a dead region.
-- A live node gives a joining one its region by sending all of it as its next update, and its later
-  updates wait for that. A correction that replaces that update carries the whole region.
+- A live node gives a joining one its region by sending all of it as its next update, once rule 12
+  allows, and its later updates wait for that. A correction counts as a next update, and one that
+  replaces a copy carries the whole region too.
 - A dead node's region stays readable, at the latest version that any survivor received. Its later
   updates and its unpublished writes are lost, even if it comes back. So the number of a lost version
   is used again.

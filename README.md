@@ -54,8 +54,18 @@ come back, count both from no earlier than when it became alive.
 **Keep fast-changing state in a small region.** When any node restarts, each live node sends it the
 whole of its own region, and that node's updates wait for the copy. They stay within the bounds
 above, but those grow with the region. With a region of 1 MiB, one display's restart has held
-updates of 256 bytes for about 157,000 ticks instead of 60. A node has just one region, so give large
-tables to a different node.
+updates of 256 bytes for about 157,000 ticks instead of 60. A node has just one region, so give
+large tables to a different node. Nodes that restart together may cost an owner a second copy of its
+region, or a copy of one that it never published.
+
+Updates don't wait for a copy across a death. Any death ends the copy, and the changes that were
+waiting go out before another begins, so a node that keeps crashing can't freeze the others'
+readers. An update that's itself too large to cross between two deaths may still wait, as each death
+makes it start again, and its node's later updates wait behind it.
+
+**A version's number doesn't prove that an update arrived.** If a node dies before any survivor has
+its update, that update is lost, and the node uses the number again when it comes back. A reader
+that has that version may then have different bytes from the lost update's.
 
 **Use `correct` when readers shouldn't see the update before it.** If the node hasn't started the last
 frame of the update that it's sending, it finishes the frame that it's in and sends the correction
@@ -65,13 +75,15 @@ a small correction sends all of those changes from their start. One that changes
 A correction replaces an update whose last frame hasn't started whenever that update's oldest change
 has waited no longer than `correction_limit(node)`. A change waits from the `publish` or `correct`
 that made it, even while it's behind an earlier update, and being replaced doesn't reset that. After
-a death, it waits from when its node learns of the death, which is within a lap of the links.
+a death, it waits from when its node learns of the death, which is within a lap of the links. Time
+that the node spent joining never counts. A copy for a joining node that has no change in it waits
+from the request.
 
 Past the limit, starting over could make that change late, so only an update that hasn't started at
 all is replaced. Otherwise the correction is an ordinary publish, and readers do see the earlier
-update. So a node that keeps correcting can't freeze its readers. On three nodes with the default
-options, the limit is 0 for a region that fits in one frame, 1,120 ticks for 1 KiB, and 1,223,320 for
-1 MiB.
+update. So a node that keeps correcting can't freeze its readers, unless deaths keep restarting the
+wait. On three nodes with the default options, the limit is 0 for a region that fits in one frame,
+1,120 ticks for 1 KiB, and 1,223,320 for 1 MiB.
 
 A call fails with a `Refusal`, and changes nothing, if its node doesn't exist, is dead or is still
 joining, or if it writes outside the node's region. A restart is refused if the node doesn't exist,
@@ -128,9 +140,9 @@ That the other copies hold only what the owner published is tested.
 - An update has all the unsent bytes. It turns an older copy that differs only in those bytes into
   exactly the owner's region and version. An update of a dead node's region does that for any older
   copy. Neither is longer than an update of the whole region.
-- An update is put together from its frames exactly as it was sent, or not at all if any word is lost.
-  That's for one sender's words, taken one at a time, and a reader that hasn't already missed 2^31 of
-  its frames.
+- An update is put together from its frames exactly as it was sent, or not at all if any word is
+  lost. That's for one sender's words, taken one at a time, an update that's fully encoded before it
+  starts, and a reader that hasn't already missed 2^31 of its frames.
 - A reader applies all of an update that's newer than its copy, and none of any other.
 
 **A correction loses nothing.** The call is proved, and so is the step that replaces an update.
@@ -138,8 +150,9 @@ That the other copies hold only what the owner published is tested.
   version just as a publish does. It changes no other node, and no word on a link.
 - It leaves alone the frame that's going out, the passing traffic and any dead node's region that's
   being sent. If it changes no byte, it leaves the node's own update alone too.
-- An update that replaces another gives exactly the owner's region, whether or not the reader got the
-  replaced one.
+- An update that replaces another gives exactly the owner's region, whether or not the reader got
+  the replaced one. It's encoded as it's sent, and that holds whatever the size of the pieces. Nor
+  is it longer than an update of the whole region.
 
 **A restarted node starts from nothing.**
 - A restart is refused, and changes nothing, if the node doesn't exist, is alive or is joining, or if
@@ -155,8 +168,13 @@ That the other copies hold only what the owner published is tested.
   of a region only if its roll call is back, and its copy is the newest that it has heard of.
 - The step that makes it alive waits for the roll call, and for the newest version that it has heard
   of for every region.
-- Once a node has answered a joining node's request, its next update will bring any copy of its region
-  up to date, if it has ever published.
+- A node that has ever published notes a joining node's request. Once its changes from before the
+  latest death have arrived, the next update that it loads will bring any copy of its region up to
+  date, and until then loading an update keeps the request.
+
+**A death loses none of the changes in a copy.** The step that ends a copy for a joining node leaves
+an update with all of its changes, unless the node has already had that version back. It leaves any
+other update alone.
 
 **Passing traffic has room.**
 - An insertion buffer lets a frame start only if there's room for all that might arrive meanwhile.
@@ -172,14 +190,16 @@ That the other copies hold only what the owner published is tested.
 **A quiet ring has nothing left to send.** When `is_quiet` is true, no word is on a link or in a
 buffer, and no live node has a published change that's unsent or still on its way.
 
-**Asking for a bound never panics,** on any ring that was accepted.
+**Asking for a bound or a correction limit never panics,** on any ring that was accepted.
 
 ## What's only tested
 - **That the steps of an update fit together.** That covers how a node calls them, frames of several
   senders that alternate, purges and sending again. Above all, it isn't proved that every reader has
   one update before its owner sends the next.
 - **When a correction replaces an update,** that readers then skip that version, that corrections
-  never make an update late, and that the ring ends up as if they had been publishes.
+  never make an update late, and that the ring ends up as if they had been publishes. That includes
+  cutting a correction into frames as it's encoded, and the time that corrections take.
+- **That the changes that wait at a death go before any copy,** in a time that depends on their size.
 - **That the ring moves,** so that each word reaches each live node in turn, a frame's data stays with
   its head, and the ring goes quiet.
 - **That the steps of joining fit together:** that the roll call finds what the survivors have, that
@@ -191,16 +211,18 @@ buffer, and no live node has a published change that's unsent or still on its wa
 
 tests/model.tests checks every reader after every tick against a plain record of what was published,
 on random rings with random corrections, deaths and restarts. The merging, the buffer and the clock
-are each compared with a plain version too. The bounds are held to saturated rings, with large heirs
-and several dead regions. Other tests cover 66,000 updates in a row, versions up to 2^55, an update
-of over 65,536 frames, and a few bytes at offsets up to the end of the largest region. The programs
-in slow/ send all of that region after a death, a restart and a correction, and are run by hand.
+are each compared with a plain version too. The bounds are held to saturated rings, with large
+heirs, several dead regions and several joining nodes. Other tests cover 66,000 updates in a row,
+versions up to 2^55, an update of over 65,536 frames, and a few bytes at offsets up to the end of
+the largest region. The programs in slow/ send all of that region after a death, a restart and a
+correction, and are run by hand.
 
 ## What's checked at run time
 A live node panics if another sends it a newer version of its own region, or if an update is
-malformed. No ring has been seen to do either, and the updates that a node loads are proved to be
-well formed. Each call of `settle` checks that the ring has gone quiet, and panics if the clock ran
-out first. The indexes and sums that aren't proved safe are checked too.
+malformed or has a change outside its region. No ring has been seen to do any of those, and the
+updates that a node loads are proved to be well formed. Each call of `settle` checks that the ring
+has gone quiet, and panics if the clock ran out first. The indexes and sums that aren't proved safe
+are checked too.
 
 ## Speed
 bench/main.stet times the simulation. Moving a word past a node takes roughly 10 ns, so a step in
@@ -208,3 +230,8 @@ which 8 nodes each change 384 bytes takes about 40 µs. Time in which the ring i
 Every node holds the whole array, a draft of its own region, and room for the largest update that it
 has sent, and that it has had from each sender, itself included. The same goes for copies of dead
 regions. While it encodes an update, it also holds 16 bytes for each range.
+
+A correction's time follows the bytes that it changes and the words that the ring moves. Only the
+first correction of an update goes through all of that update. So 90,000 corrections of 4 bytes,
+with 4 MiB going out, take about 0.1 s. A node that corrects holds one more copy of the bytes that
+it has sent in corrections, and about 32 bytes for each range until the update arrives.

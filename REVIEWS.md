@@ -1,4 +1,6 @@
 # Reviews
+The bugs in both reviews have since been fixed, and the owner has settled their questions. README.md
+and NOTES.md have the answers.
 
 ## 2027-01-07, of commit 2df4c2d
 Two bugs, both in `correct`. I saw no torn update, lost byte, broken bound or panic.

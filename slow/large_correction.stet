@@ -1,5 +1,5 @@
 // Replaces an update that has all of the largest region, which a restarted reader asked for. It
-// needs 18 GiB of memory, so the gate doesn't run it:
+// needs 21 GiB of memory, so the gate doesn't run it:
 // `stet build slow/large_correction.stet -o tmp/large_correction && tmp/large_correction`.
 import mirrorring { Options, Ring }
 
