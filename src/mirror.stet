@@ -136,7 +136,7 @@ pub spec fn Mirror.has_header(self, update: [u8], owner: Int) -> Bool {
 }
 
 // The update so far is a header and whole ranges, whose bytes are those of this copy.
-pub spec fn Mirror.has_begun(self, update: [u8], owner: Int) -> Bool {
+spec fn Mirror.has_begun(self, update: [u8], owner: Int) -> Bool {
   @has_header(update, owner)
     and are_whole_ranges(update[update_header_size..])
     and ranges_fit(update[update_header_size..], @region(owner).size)

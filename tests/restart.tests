@@ -312,6 +312,9 @@ test "two nodes that join together are alive in time, while the others keep the 
   ring.restart(5)
   ring.run(1000)
   ring.restart(6)
+
+  // The rest of the bound is for corrections by the heir or the joining nodes, which make none
+  // here.
   bound = 710_944
   expect ring.recovery_bound() >= bound
 
