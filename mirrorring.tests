@@ -1,6 +1,7 @@
 import random
 import sim
 import tasks
+import ./tests/helpers { fill_and_publish }
 
 test "a published write reaches every node" {
   var ring = Ring.new([4, 0, 3])
@@ -137,7 +138,7 @@ test "a quiet ring skips any amount of time, and then still works" {
 fn settle_with_ticks_left(ticks: Int) -> Ring {
   var ring = Ring.new([1, 0])
   ring.run(Int.max_value() - ticks)
-  ring.fill_region(0, 5)
+  fill_and_publish(edit ring, 0, 5)
   ring.settle()
   ring
 }
@@ -374,7 +375,7 @@ test "single ticks stay cheap while a purge crosses long links" {
 test "a tick's work doesn't grow with the links, buffers or regions, whoever sends or dies" {
   options = Options { link_delay: 100_000, buffer_words: 100_000 }
   var ring = Ring.new([1_000_000, 0, 0], options)
-  if each(false, true) { ring.fill_region(0, 1) }
+  if each(false, true) { fill_and_publish(edit ring, 0, 1) }
   for _ in 0..150_000 { ring.run(1) }
   for victim in each(List<Int>(), [0], [2], [2, 0], [0, 2]) { ring.kill(victim) }
   while not ring.is_quiet { ring.run(1) }
@@ -383,7 +384,7 @@ test "a tick's work doesn't grow with the links, buffers or regions, whoever sen
 
 test "nor does a tick's work grow with them while a node joins" {
   var ring = Ring.new([1_000_000, 0, 0], Options { link_delay: 30_000, buffer_words: 100_000 })
-  ring.fill_region(0, 1)
+  fill_and_publish(edit ring, 0, 1)
   ring.settle()
   node = each(0, 2)
   ring.kill(node)
@@ -439,12 +440,6 @@ test "each update of a long run reaches the reader" {
   }
 }
 
-fn Ring.fill_region(edit self, node: Int, byte: u8) {
-  region = @region(node)
-  @write(node, region.start, List.filled(region.size(), byte))
-  @publish(node)
-}
-
 // Has each live node change its whole region, if it isn't still waiting to send its last change.
 fn Ring.saturate(edit self) {
   for node in 0..@node_count() {
@@ -452,7 +447,7 @@ fn Ring.saturate(edit self) {
     version = @version(node, node)
     reader = (node + 1) % @node_count()
     if not @is_alive(reader) or @version(reader, node) >= version - 1 {
-      @fill_region(node, u8(1 + version % 255))
+      fill_and_publish(edit self, node, u8(1 + version % 255))
     }
   }
 }
@@ -460,7 +455,7 @@ fn Ring.saturate(edit self) {
 // The nodes before `heir` die, and the rest saturate the ring. Returns the ticks from the deaths
 // until the heir has had all the dead regions back.
 fn Ring.ticks_to_recover(edit self, heir: Int) -> Int {
-  for node in 0..heir { @fill_region(node, 1) }
+  for node in 0..heir { fill_and_publish(edit self, node, 1) }
   @settle()
   died_at = @now
   for node in 0..heir { @kill(node) }
@@ -501,32 +496,32 @@ test "the recovery bound covers every dead region that one node has to send" {
 
 test "a dead node's region doesn't wait for its heir's large update" {
   var ring = Ring.new([1, 65_536, 0, 0], Options { link_delay: 10 })
-  ring.fill_region(0, 7)
+  fill_and_publish(edit ring, 0, 7)
 
   // The frame has passed node 1, and node 2 dies as its head arrives.
   ring.run(20)
   ring.kill(2)
   ring.kill(0)
-  ring.fill_region(1, 1)
+  fill_and_publish(edit ring, 1, 1)
   ring.run(min(ring.recovery_bound(), 1000))
   expect ring.memory(1)[0] == 7 and ring.memory(3)[0] == 7
 }
 
 test "an heir's update doesn't wait for a large dead region" {
   var ring = Ring.new([65_536, 8, each(0, 65_536), 0])
-  ring.fill_region(0, 1)
+  fill_and_publish(edit ring, 0, 1)
   ring.settle()
   ring.kill(0)
-  ring.fill_region(2, 1)
+  fill_and_publish(edit ring, 2, 1)
   ring.run(50)
-  ring.fill_region(1, 1)
+  fill_and_publish(edit ring, 1, 1)
   ring.run(2 * ring.delay_bound(1))
   expect ring.version(3, 1) == 1 and ring.is_copying(1)
 }
 
 test "a dead region isn't sent again when another node dies" {
   var ring = Ring.new([800, 0, 0, 0])
-  ring.fill_region(0, 1)
+  fill_and_publish(edit ring, 0, 1)
   ring.settle()
   ring.kill(0)
   ring.settle()
@@ -539,9 +534,9 @@ test "a dead region isn't sent again when another node dies" {
 test "a dead node's frame that comes around again doesn't make its heir begin again" {
   for pause in 0..40 {
     var ring = Ring.new([8000, 0, 0, 0], Options { link_delay: 10 })
-    ring.fill_region(0, 1)
+    fill_and_publish(edit ring, 0, 1)
     ring.settle()
-    ring.fill_region(0, 2)
+    fill_and_publish(edit ring, 0, 2)
     ring.run(100)
 
     // The first death's purge may tell the heir of node 0 while that node's frames are still going.
@@ -587,8 +582,8 @@ test "traffic takes the same time whatever the clock reads" {
   var early = Ring.new([40; 3]), late = Ring.new([40; 3])
   late.run((1 << each(6..=62)) - 10)
   for node in 0..3 {
-    early.fill_region(node, 1)
-    late.fill_region(node, 1)
+    fill_and_publish(edit early, node, 1)
+    fill_and_publish(edit late, node, 1)
   }
 
   while not early.is_quiet {

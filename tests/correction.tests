@@ -1,16 +1,11 @@
 // Corrections, which replace an update that's still going out.
 import mirrorring { Options, Ring, Traffic }
-
-fn Ring.fill(edit self, node: Int, byte: u8) {
-  region = @region(node)
-  @write(node, region.start, List.filled(region.size(), byte))
-}
+import ./helpers { fill_and_publish, fill_draft }
 
 // Node 0 filled its region with 1s this many ticks ago. That update takes 9 frames and 139 words.
 fn sending_ones(ticks: Int) -> Ring {
   var ring = Ring.new([1024, 0, 0])
-  ring.fill(0, 1)
-  ring.publish(0)
+  fill_and_publish(edit ring, 0, 1)
   ring.run(ticks)
   ring
 }
@@ -32,10 +27,9 @@ fn Ring.all_read(self, bytes: [u8], version: Int) -> Bool {
 
 test "the right road doesn't wait for the wrong one, which no display shows" {
   var ring = Ring.new([1 << 20, 64, 0])
-  ring.fill(0, 1)
-  ring.publish(0)
+  fill_and_publish(edit ring, 0, 1)
   ring.run(1000)
-  ring.fill(0, 2)
+  fill_draft(edit ring, 0, 2)
   expect ring.correct(0) == 2
   for _ in 0..140_000 {
     ring.run(1)
@@ -47,7 +41,7 @@ test "the right road doesn't wait for the wrong one, which no display shows" {
 
 test "a correction finishes the frame that's going out, and sends no more of that update" {
   var corrected = sending_ones(40)
-  corrected.fill(0, 2)
+  fill_draft(edit corrected, 0, 2)
   var published = copy corrected
   expect corrected.correct(0) == 2 and published.publish(0) == 2
   corrected.settle()
@@ -71,7 +65,7 @@ test "a correction carries the replaced update's changes, and those published si
 test "an update can be replaced until its last frame starts" {
   (ticks, frames, words) = each((128, 17, 267), (129, 18, 278))
   var ring = sending_ones(ticks)
-  ring.fill(0, 2)
+  fill_draft(edit ring, 0, 2)
   ring.correct(0)
   expect ring.watch(each(1, 2)).has(1) == (ticks == 129) and ring.all_read([2; 1024], 2)
   expect ring.traffic(0) == Traffic { frames, words }
@@ -91,7 +85,7 @@ test "a correction that changes no byte lets the update carry on" {
 
 test "both updates are lost if their node dies, and a correction is refused as a publish is" {
   var ring = sending_ones(40)
-  ring.fill(0, 2)
+  fill_draft(edit ring, 0, 2)
   ring.correct(0)
   ring.run(40)
   ring.kill(0)
@@ -112,8 +106,7 @@ test "both updates are lost if their node dies, and a correction is refused as a
 
 test "an heir's correction doesn't replace the dead node's region" {
   var ring = Ring.new([1024, 8, 0, 0])
-  ring.fill(0, 7)
-  ring.publish(0)
+  fill_and_publish(edit ring, 0, 7)
   ring.settle()
   ring.kill(0)
   ring.run(60)
@@ -146,15 +139,14 @@ test "with no update to replace, a correction is an ordinary publish" {
 
 test "a correction that changes no byte doesn't turn an earlier publish into one" {
   var ring = sending_ones(40)
-  ring.fill(0, 2)
-  ring.publish(0)
+  fill_and_publish(edit ring, 0, 2)
   expect ring.correct(0) == 2 and ring.watch(2) == [0, 1, 2]
 }
 
 test "a correction can be corrected, but a publish waits for one that has started" {
   var ring = sending_ones(40)
   for byte in 2..=3 {
-    ring.fill(0, u8(byte))
+    fill_draft(edit ring, 0, u8(byte))
     ring.correct(0)
     ring.run(40)
   }
@@ -166,8 +158,7 @@ test "a correction can be corrected, but a publish waits for one that has starte
 
 test "an update of one frame is replaced while it waits for a passing frame" {
   var ring = Ring.new([1024, 0, 1024])
-  ring.fill(2, 5)
-  ring.publish(2)
+  fill_and_publish(edit ring, 2, 5)
   ring.run(6)
   ring.write(0, 0, [1])
   ring.publish(0)
@@ -183,8 +174,7 @@ test "an update of one frame is replaced while it waits for a passing frame" {
 
 test "an update that's being sent again after a death is replaced, though a reader has it" {
   var ring = Ring.new([1024, 0, 0, 0])
-  ring.fill(0, 1)
-  ring.publish(0)
+  fill_and_publish(edit ring, 0, 1)
   while ring.version(1, 0) == 0 { ring.run(1) }
   ring.kill(2)
   ring.run(each(9, 40))
@@ -196,14 +186,12 @@ test "an update that's being sent again after a death is replaced, though a read
 
 test "an heir's correction replaces its own update, whichever kind of frame it's in" {
   var ring = Ring.new([1024, 1024, 0])
-  ring.fill(0, 7)
-  ring.publish(0)
+  fill_and_publish(edit ring, 0, 7)
   ring.settle()
   ring.kill(0)
-  ring.fill(1, 1)
-  ring.publish(1)
+  fill_and_publish(edit ring, 1, 1)
   ring.run(each(60..100))
-  ring.fill(1, 2)
+  fill_draft(edit ring, 1, 2)
   ring.correct(1)
   while not ring.is_quiet {
     ring.run(1)
@@ -278,8 +266,7 @@ test "the time for replacing begins again with a fresh update, and after a death
     ring.kill(1)
   } else {
     ring.settle()
-    ring.fill(0, 2)
-    ring.publish(0)
+    fill_and_publish(edit ring, 0, 2)
   }
 
   before = ring.version(2, 0)
@@ -290,8 +277,7 @@ test "the time for replacing begins again with a fresh update, and after a death
 // Node 1 keeps these long links full, so node 0 gets one frame in each lap, as its bound supposes.
 fn saturated_ring() -> Ring {
   var ring = Ring.new([8, 30_000, 0], Options { link_delay: 100, frame_words: 2, buffer_words: 2 })
-  ring.fill(1, 1)
-  ring.publish(1)
+  fill_and_publish(edit ring, 1, 1)
   ring.run(600)
   ring
 }
@@ -304,7 +290,7 @@ test "on a saturated ring, no update is late for coming before or after a correc
       var ring = saturated_ring(), published_at = List<Int>(), tick = 0
       while tick <= correct_at + later or ring.version(2, 0) < published_at.size {
         if [0, earlier, correct_at, correct_at + later].has(tick) {
-          ring.fill(0, u8(1 + published_at.size))
+          fill_draft(edit ring, 0, u8(1 + published_at.size))
           if tick == correct_at { ring.correct(0) } else { ring.publish(0) }
           published_at.push(tick)
         }
@@ -329,7 +315,7 @@ test "a correction's frames are full, however short the replaced update's next w
   ring.write(0, 0, [1; 112])
   ring.publish(0)
   ring.run(5)
-  ring.fill(0, 2)
+  fill_draft(edit ring, 0, 2)
   ring.correct(0)
   ring.settle()
   expect ring.all_read([2; 224], 2) and ring.traffic(0) == Traffic { frames: 3, words: 48 }
@@ -338,11 +324,10 @@ test "a correction's frames are full, however short the replaced update's next w
 test "an update that hasn't started is replaced, even in a region with no time to start over" {
   var ring = Ring.new([8, 0, 1024])
   expect ring.correction_limit(0) == 0
-  ring.fill(2, 5)
-  ring.publish(2)
+  fill_and_publish(edit ring, 2, 5)
   ring.run(6)
   for byte in 1..=10 {
-    ring.fill(0, u8(byte))
+    fill_draft(edit ring, 0, u8(byte))
     ring.correct(0)
     ring.run(1)
   }
@@ -352,22 +337,19 @@ test "an update that hasn't started is replaced, even in a region with no time t
 
 test "what's published before a correction's first frame starts goes with it" {
   var ring = Ring.new([1024, 1024, 0])
-  ring.fill(0, 7)
-  ring.publish(0)
+  fill_and_publish(edit ring, 0, 7)
   ring.settle()
   ring.kill(0)
   ring.run(20)
-  ring.fill(1, 1)
-  ring.publish(1)
+  fill_and_publish(edit ring, 1, 1)
 
   // The heir corrects in a frame of its own, and publishes in the dead region's next.
   frames = ring.traffic(1).frames
   while ring.traffic(1).frames == frames { ring.run(1) }
-  ring.fill(1, 2)
+  fill_draft(edit ring, 1, 2)
   ring.correct(1)
   ring.run(20)
-  ring.fill(1, 3)
-  ring.publish(1)
+  fill_and_publish(edit ring, 1, 3)
   ring.settle()
   expect ring.version(2, 1) == 3 and ring.traffic(1).frames == 9 + 1 + 9
 }
@@ -378,20 +360,16 @@ test "on a small region and a busy ring, a correction replaces up to its limit" 
   expect ring.delay_bound(0) == 704 and limit == 176
   expect ring.correction_limit(4) fails :no_such_node(4)
   expect ring.correction_limit(-1) fails :no_such_node(-1)
-  for node in 1..4 {
-    ring.fill(node, 1)
-    ring.publish(node)
-  }
+  for node in 1..4 { fill_and_publish(edit ring, node, 1) }
 
   for (ticks, byte) in [(100, 1), (1, 2)] {
     ring.run(ticks)
-    ring.fill(0, u8(byte))
-    ring.publish(0)
+    fill_and_publish(edit ring, 0, u8(byte))
   }
 
   waited = each(176, 177)
   ring.run(waited)
-  ring.fill(0, 3)
+  fill_draft(edit ring, 0, 3)
   expect ring.correct(0) == 3
   reader = each(1..4)
   expect ring.watch(reader).has(2) == (waited > limit)
@@ -401,20 +379,17 @@ test "on a small region and a busy ring, a correction replaces up to its limit" 
 test "a node that has just joined along with another can replace its update" {
   size = each(1024, 65_536)
   var ring = Ring.new([1 << 20, size, 0])
-  for node in 0..2 {
-    ring.fill(node, 1)
-    ring.publish(node)
-  }
+  for node in 0..2 { fill_and_publish(edit ring, node, 1) }
 
   ring.settle()
   for node in 1..3 { ring.kill(node) }
   ring.settle()
   for node in 1..3 { ring.restart(node) }
   while not ring.is_alive(1) { ring.run(1) }
-  ring.fill(1, 2)
+  fill_draft(edit ring, 1, 2)
   expect ring.correct(1) == 2
   ring.run(40)
-  ring.fill(1, 3)
+  fill_draft(edit ring, 1, 3)
   expect ring.correct(1) == 3
   while not ring.is_quiet {
     expect [0, 2].all(reader => ring.is_joining(reader) or ring.version(reader, 1) != 2)
@@ -455,8 +430,7 @@ test "a death leaves the changes that were in a copy to go by themselves, correc
   }
 
   expected = copy ring.memory(0)
-  ring.fill(0, 4)
-  ring.publish(0)
+  fill_and_publish(edit ring, 0, 4)
   expect ring.version(1, 0) == 1
   ring.kill(2)
   ring.run(50)

@@ -1,14 +1,9 @@
 // Nodes that join a ring that's kept as full as the recovery bound supposes.
 import mirrorring { Options, Ring }
 import random
+import ./helpers { change_draft }
 
 const speakers = 6
-
-// Changes this many bytes at the start of the node's region.
-fn Ring.change(edit self, node: Int, size: Int) {
-  start = @region(node).start
-  @write(node, start, List.filled(size, @memory(node)[start] % 255 + 1))
-}
 
 // Runs until this tick, while the first nodes take turns to correct in every frame. On long links,
 // that leaves each other node about one frame in a lap.
@@ -16,7 +11,7 @@ fn Ring.crowd_until(edit self, tick: Int) {
   turn = @delay_bound(0) * 2 / 5
   while @now < tick {
     speaker = @now / turn % speakers
-    @change(speaker, 1000)
+    change_draft(edit self, speaker, 1000)
     @correct(speaker)
     @run(min(80, tick - @now))
   }
@@ -33,7 +28,7 @@ test "however many nodes join a full ring together, each is alive in time" (seed
   var ring = Ring.new(sizes, Options { link_delay, frame_words, buffer_words: frame_words })
   lap = link_delay * sizes.size
   for node in speakers..=heir {
-    ring.change(node, sizes[node])
+    change_draft(edit ring, node, sizes[node])
     ring.publish(node)
   }
 
@@ -49,7 +44,7 @@ test "however many nodes join a full ring together, each is alive in time" (seed
 
   deadline = ring.now + ring.recovery_bound()
   ring.crowd_until(ring.now + 5 * lap / 4 + rng.below(lap / 2))
-  ring.change(heir, sizes[heir] - 1)
+  change_draft(edit ring, heir, sizes[heir] - 1)
   ring.publish(heir)
   ring.crowd_until(deadline)
   for node in speakers..heir { expect ring.is_alive(node) }
@@ -62,11 +57,11 @@ test "a node joins a full ring in time, though its heir has changes waiting and 
   (joiner, heir, size) = (speakers, speakers + 1, 1500)
   sizes = List.filled(speakers, size) + [1 + rng.below(size), size]
   var ring = Ring.new(sizes, Options { link_delay: 150, frame_words: 9, buffer_words: 9 })
-  ring.change(joiner, sizes[joiner])
+  change_draft(edit ring, joiner, sizes[joiner])
   ring.publish(joiner)
   for _ in 0..2 {
     ring.crowd_until(ring.now + 3000)
-    ring.change(heir, size - 1)
+    change_draft(edit ring, heir, size - 1)
     ring.publish(heir)
   }
 
@@ -76,7 +71,7 @@ test "a node joins a full ring in time, though its heir has changes waiting and 
   correcting = [0.02, 0.1, 1.0][rng.below(3)]
   while ring.is_joining(joiner) {
     expect ring.now < deadline
-    ring.change(heir, size - 1)
+    change_draft(edit ring, heir, size - 1)
     if rng.chance(correcting) { ring.correct(heir) }
     ring.crowd_until(min(ring.now + 1000, deadline))
   }

@@ -2,6 +2,7 @@
 // has the same version and deadlines as a publish, and also keeps earlier versions from readers.
 import mirrorring { Options, Ring }
 import random
+import ./helpers { versions_at }
 
 data Update { bytes: List<u8>, published_at: Int }
 
@@ -135,13 +136,13 @@ fn Trial.kill(edit self, node: Int) {
 
 fn Trial.restart(edit self, node: Int) {
   @ring.restart(node)
-  @joining.push(Joiner { node, readable: Map.of(@live, other => (other, @versions(other))) })
+  @joining.push(Joiner {
+    node,
+    readable: Map.of(@live, other => (other, versions_at(@ring, other))),
+  })
+
   @agreed_at = @ring.now + @ring.recovery_bound()
   @recovered_at = @agreed_at
-}
-
-fn Trial.versions(self, reader: Int) -> List<Int> {
-  List.filled_by(@regions.size, owner => @ring.version(reader, owner))
 }
 
 fn Trial.is_joining(self, node: Int) -> Bool { @joining.any(joiner => joiner.node == node) }
@@ -151,7 +152,7 @@ fn Trial.is_dead(self, node: Int) -> Bool { not @live.has(node) and not @is_join
 // Checks and records a node that has just become alive.
 fn Trial.welcome(edit self, joiner: Joiner) {
   node = joiner.node
-  versions = @versions(node)
+  versions = versions_at(@ring, node)
   for _, readable in joiner.readable {
     for owner, version in readable { expect versions[owner] >= version }
   }

@@ -1,28 +1,15 @@
 // Nodes that die and come back.
 import mirrorring { Options, Ring, Traffic }
 import random
-
-fn Ring.put(edit self, node: Int, bytes: [u8]) -> ignorable Int {
-  @write(node, @region(node).start, bytes)
-  @publish(node)
-}
-
-fn Ring.reboot(edit self, node: Int) {
-  @kill(node)
-  @restart(node)
-}
-
-fn Ring.versions(self, reader: Int) -> List<Int> {
-  List.filled_by(@node_count(), owner => @version(reader, owner))
-}
+import ./helpers { kill_and_restart, versions_at, write_and_publish }
 
 test "a restarted node is joining until it has caught up with what it missed" {
   var ring = Ring.new([8, 4, 0])
-  ring.put(0, [1, 2, 3, 4, 5, 6, 7, 8])
-  ring.put(1, [9; 4])
+  write_and_publish(edit ring, 0, [1, 2, 3, 4, 5, 6, 7, 8])
+  write_and_publish(edit ring, 1, [9; 4])
   ring.settle()
   ring.kill(2)
-  ring.put(0, [50])
+  write_and_publish(edit ring, 0, [50])
   ring.settle()
   ring.restart(2)
   expect ring.is_joining(2) and not ring.is_alive(2) and not ring.is_quiet
@@ -30,12 +17,13 @@ test "a restarted node is joining until it has caught up with what it missed" {
 
   ring.settle()
   expect ring.is_alive(2) and not ring.is_joining(2)
-  expect ring.memory(2) == [50, 2, 3, 4, 5, 6, 7, 8, 9, 9, 9, 9] and ring.versions(2) == [2, 1, 0]
+  expect ring.memory(2) == [50, 2, 3, 4, 5, 6, 7, 8, 9, 9, 9, 9]
+    and versions_at(ring, 2) == [2, 1, 0]
 }
 
 test "a joining node can't be used, but can be killed" {
   var ring = Ring.new([4, 4])
-  ring.reboot(1)
+  kill_and_restart(edit ring, 1)
   ring.run(each(0, 20))
   expect ring.version(1, 0) fails :still_joining(1)
   expect ring.write(1, each(0, 4), [1]) fails :still_joining(1)
@@ -51,11 +39,11 @@ test "a joining node can't be used, but can be killed" {
 
 test "a node's region continues from what the survivors received" {
   var ring = Ring.new([8, 4, 0])
-  ring.put(1, [1; 4])
+  write_and_publish(edit ring, 1, [1; 4])
   ring.settle()
-  ring.put(1, [2; 4])
+  write_and_publish(edit ring, 1, [2; 4])
   ring.write(1, 8, [3])
-  ring.reboot(1)
+  kill_and_restart(edit ring, 1)
   ring.settle()
   for reader in 0..3 {
     expect ring.memory(reader)[8..] == [1; 4] and ring.version(reader, 1) == 1
@@ -71,10 +59,10 @@ test "a node's region continues from what the survivors received" {
 
 test "an update that one survivor has is kept, though its owner restarts as it dies" {
   var ring = Ring.new([8, 0, 0, 0])
-  ring.put(0, [5; 8])
+  write_and_publish(edit ring, 0, [5; 8])
   ring.run(8)
   expect ring.version(1, 0) == 1 and ring.version(2, 0) == 0 and ring.version(3, 0) == 0
-  ring.reboot(0)
+  kill_and_restart(edit ring, 0)
   ring.settle()
   for reader in 0..4 {
     expect ring.memory(reader) == [5; 8] and ring.version(reader, 0) == 1
@@ -83,17 +71,17 @@ test "an update that one survivor has is kept, though its owner restarts as it d
 
 test "several nodes join together, and get a dead node's region too" {
   var ring = Ring.new([4; 4])
-  for node in 0..4 { ring.put(node, [u8(node + 1); 4]) }
+  for node in 0..4 { write_and_publish(edit ring, node, [u8(node + 1); 4]) }
   ring.settle()
   for node in 1..4 { ring.kill(node) }
   ring.restart(1)
   ring.restart(3)
   ring.run(5)
-  ring.reboot(3)
+  kill_and_restart(edit ring, 3)
   ring.run(ring.recovery_bound())
   for reader in [0, 1, 3] {
     expect ring.memory(reader) == [1, 1, 1, 1, 2, 2, 2, 2, 3, 3, 3, 3, 4, 4, 4, 4]
-    expect ring.versions(reader) == [1; 4]
+    expect versions_at(ring, reader) == [1; 4]
   }
 
   expect ring.memory(2) fails :dead(2)
@@ -103,7 +91,7 @@ test "the vehicle and the platform stay on time while a large display dies and c
   (vehicle, display, platform) = (0, 1, 2)
   var ring = Ring.new([256, 1 << 20, 64, 0, 0]), rng = random.new(1)
   picture = rng.bytes(1 << 20)
-  ring.put(display, picture)
+  write_and_publish(edit ring, display, picture)
   ring.settle()
   expect ring.delay_bound(platform) == 424
 
@@ -117,7 +105,10 @@ test "the vehicle and the platform stay on time while a large display dies and c
     }
 
     for (owner, size, limit) in [(vehicle, 256, 2584), (platform, 64, 888)] {
-      if tick % 100 == 0 { ring.put(owner, List.filled(size, u8(1 + tick / 100 % 255))) }
+      if tick % 100 == 0 {
+        write_and_publish(edit ring, owner, List.filled(size, u8(1 + tick / 100 % 255)))
+      }
+
       for reader in [0, 2, 3, 4] { expect tick < 100 * ring.version(reader, owner) + limit }
     }
 
@@ -132,12 +123,12 @@ test "the vehicle and the platform stay on time while a large display dies and c
 
 test "after a restart, a small update waits for its own node's region, and not for another's" {
   var ring = Ring.new([1 << 20, 256, 0, 0])
-  ring.put(0, List.filled(1 << 20, u8(1)))
-  ring.put(1, [1; 256])
+  write_and_publish(edit ring, 0, List.filled(1 << 20, u8(1)))
+  write_and_publish(edit ring, 1, [1; 256])
   ring.settle()
-  ring.reboot(3)
+  kill_and_restart(edit ring, 3)
   ring.run(1000)
-  for owner in 0..2 { ring.put(owner, [2; 256]) }
+  for owner in 0..2 { write_and_publish(edit ring, owner, [2; 256]) }
   ring.run(200)
   expect ring.version(2, 1) == 2
   ring.run(130_000)
@@ -151,7 +142,7 @@ test "a restart is refused for the first reason that applies" {
   expect ring.restart(2) fails :no_such_node(2)
   expect ring.restart(-1) fails :no_such_node(-1)
   expect ring.restart(0) fails :alive(0)
-  ring.reboot(1)
+  kill_and_restart(edit ring, 1)
   expect ring.restart(1) fails :still_joining(1)
 
   // The joining node dies with the last live one.
@@ -166,9 +157,9 @@ test "a node can come back any number of times, and then no longer counts as dea
   var ring = Ring.new([8, 4, 0])
   bound = ring.recovery_bound()
   for _ in 0..300 {
-    ring.reboot(1)
+    kill_and_restart(edit ring, 1)
     ring.settle()
-    ring.put(1, (ring.memory(1).load_le32(8) + 1).le_bytes())
+    write_and_publish(edit ring, 1, (ring.memory(1).load_le32(8) + 1).le_bytes())
     ring.settle()
   }
 
@@ -181,8 +172,8 @@ test "a node can come back any number of times, and then no longer counts as dea
 
 test "a node's traffic starts from zero, and what it learns counts in the senders'" {
   var ring = Ring.new([800, 800, 800])
-  ring.put(0, [1; 800])
-  ring.put(1, [2; 800])
+  write_and_publish(edit ring, 0, [1; 800])
+  write_and_publish(edit ring, 1, [2; 800])
   ring.settle()
   ring.kill(1)
   ring.settle()
@@ -198,24 +189,24 @@ test "a node's traffic starts from zero, and what it learns counts in the sender
   expect ring.traffic(1) == Traffic { frames: 3, words: 8 }
 
   // From then on, only changes are sent.
-  for node in 0..2 { ring.put(node, [9]) }
+  for node in 0..2 { write_and_publish(edit ring, node, [9]) }
   ring.settle()
   expect ring.traffic(0).words == 218 + 4 and ring.traffic(1).words == 8 + 4
 }
 
 test "an update that only a joining node received is lost, and its version is used again" {
   var ring = Ring.new([1, 0, 0, 0], Options { link_delay: 10 })
-  ring.reboot(1)
+  kill_and_restart(edit ring, 1)
   ring.run(90)
 
   // Node 1 has just sent its roll call. It gets the frame, and node 2 dies as the head arrives.
-  ring.put(0, [7])
+  write_and_publish(edit ring, 0, [7])
   ring.run(20)
   ring.kill(2)
-  ring.reboot(0)
+  kill_and_restart(edit ring, 0)
   ring.settle()
   for reader in [0, 1, 3] { expect ring.version(reader, 0) == 0 }
-  expect ring.put(0, [8]) == 1
+  expect write_and_publish(edit ring, 0, [8]) == 1
   ring.settle()
   for reader in [0, 1, 3] { expect ring.memory(reader)[0] == 8 }
 }
@@ -227,16 +218,16 @@ test "a node catches up with one that comes back and publishes while it's joinin
   live_size = each(0, 3000)
   for pause in 0..400 by 2 {
     var ring = Ring.new([0, 1200, 0, live_size], Options { link_delay: 8 })
-    ring.put(1, [1; 1200])
-    ring.put(3, List.filled(live_size, u8(1)))
+    write_and_publish(edit ring, 1, [1; 1200])
+    write_and_publish(edit ring, 3, List.filled(live_size, u8(1)))
     ring.settle()
     ring.kill(second)
-    ring.reboot(first)
+    kill_and_restart(edit ring, first)
     ring.run(pause)
     ring.restart(second)
     deadline = ring.now + ring.recovery_bound()
     while not ring.is_alive(1) and ring.now < deadline { ring.run(1) }
-    ring.put(1, [2])
+    write_and_publish(edit ring, 1, [2])
     ring.run(deadline - ring.now)
     expect ring.memory(0) == ring.memory(1)
   }
@@ -244,7 +235,7 @@ test "a node catches up with one that comes back and publishes while it's joinin
 
 test "an heir doesn't finish a copy whose start a joining node has missed" {
   var ring = Ring.new([80_000, 0, 0])
-  ring.put(0, [1; 80_000])
+  write_and_publish(edit ring, 0, [1; 80_000])
   ring.settle()
   ring.kill(0)
   ring.run(1000)
@@ -255,10 +246,10 @@ test "an heir doesn't finish a copy whose start a joining node has missed" {
 
 test "an heir stops sending the region of a node that has come back" {
   var ring = Ring.new([800, 0, 0])
-  ring.put(0, [1; 800])
+  write_and_publish(edit ring, 0, [1; 800])
   ring.settle()
   ring.kill(2)
-  ring.reboot(0)
+  kill_and_restart(edit ring, 0)
   ring.settle()
   before = ring.traffic(1)
   ring.restart(2)
@@ -271,7 +262,7 @@ test "while a node joins, the recovery bound covers its asking, and the heirs or
 
   // A lap of the links is 40 ticks, and a frame may take 200. The regions take 35 or 9 frames.
   asking = 3 * 40 + 3 * 200
-  ring.reboot(3)
+  kill_and_restart(edit ring, 3)
   expect ring.recovery_bound() == asking + (4 * 35 + 9) * 200
   ring.kill(1)
   ring.kill(2)
@@ -290,10 +281,10 @@ test "all but one node of the largest ring come back together, with any size of 
   frame_words = each(2, 256)
   sizes = List.filled_by(256, node => if node % 85 == 0 { 20 } else { 0 })
   var ring = Ring.new(sizes, Options { link_delay: 1, frame_words, buffer_words: frame_words })
-  for node in 0..256 by 85 { ring.put(node, [u8(node / 85 + 1); 20]) }
+  for node in 0..256 by 85 { write_and_publish(edit ring, node, [u8(node / 85 + 1); 20]) }
   ring.settle()
   for node in 0..256 {
-    if node != 100 { ring.reboot(node) }
+    if node != 100 { kill_and_restart(edit ring, node) }
   }
 
   ring.run(ring.recovery_bound())
@@ -304,7 +295,10 @@ test "all but one node of the largest ring come back together, with any size of 
 
 test "two nodes that join together are alive in time, while the others keep the ring full" {
   var ring = Ring.new(List.filled(7, 4784) + [4600], Options { link_delay: 500 })
-  for node in 5..8 { ring.put(node, List.filled(ring.region(node).size(), u8(1))) }
+  for node in 5..8 {
+    write_and_publish(edit ring, node, List.filled(ring.region(node).size(), u8(1)))
+  }
+
   ring.settle()
   ring.kill(5)
   ring.kill(6)
@@ -322,7 +316,7 @@ test "two nodes that join together are alive in time, while the others keep the 
     speaker = tick / 160_000 % 5
     ring.write(speaker, ring.region(speaker).start, [u8(1 + tick / 100 % 2); 4784])
     ring.correct(speaker)
-    if tick == 7000 { ring.put(7, [2; 4599]) }
+    if tick == 7000 { write_and_publish(edit ring, 7, [2; 4599]) }
     ring.run(min(100, bound - tick))
   }
 
@@ -332,8 +326,8 @@ test "two nodes that join together are alive in time, while the others keep the 
 test "a display that keeps crashing doesn't freeze a healthy one" {
   var ring = Ring.new([1 << 20, 64, 0])
   for step in 0..2000 {
-    if step > 0 and step % 100 == 0 { ring.reboot(2) }
-    ring.put(0, [u8(1 + step % 200); 256])
+    if step > 0 and step % 100 == 0 { kill_and_restart(edit ring, 2) }
+    write_and_publish(edit ring, 0, [u8(1 + step % 200); 256])
     ring.run(1000)
 
     // That version was published 101,000 ticks ago.
@@ -348,13 +342,13 @@ test "a display that keeps crashing doesn't freeze a healthy one" {
 
 test "an update stops waiting for a copy when the joining node dies" {
   var ring = Ring.new([1 << 20, 64, 0])
-  ring.put(0, List.filled(1 << 20, u8(1)))
+  write_and_publish(edit ring, 0, List.filled(1 << 20, u8(1)))
   ring.settle()
   ring.kill(2)
   ring.settle()
   ring.restart(2)
   ring.run(1000)
-  expect ring.put(0, [2; 256]) == 2
+  expect write_and_publish(edit ring, 0, [2; 256]) == 2
   ring.run(1000)
   ring.kill(2)
   ring.run(1000)
