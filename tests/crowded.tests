@@ -1,7 +1,77 @@
-// Nodes that join a ring that's kept as full as the recovery bound supposes.
-import mirrorring { Options, Ring }
+// Holds updates, heirs and joining nodes to their bounds, on rings that are kept full.
+import mirrorring { Options, Ring, is_copying, lap_of_links }
 import random
-import ./helpers { change_draft }
+import ./helpers { change_draft, fill_and_publish, write_and_publish }
+
+test "the delay bound is within a few times of what a saturated ring takes" {
+  var ring = Ring.new([1024; 8])
+  for node in 0..8 {
+    ring.write(node, node * 1024, [1; 1024])
+    ring.publish(node)
+  }
+
+  // Each update has to wait for the one before it.
+  ring.run(1)
+  for node in 0..8 {
+    ring.write(node, node * 1024, [2; 1024])
+    ring.publish(node)
+  }
+
+  expect ring.delay_bound(0) == 5760
+  ring.run(5760 / 3)
+  expect ring.version(7, 0) == 1
+  ring.run(5760 / 3)
+  expect ring.is_quiet and ring.memory(7) == [2; 8192]
+}
+
+// Has each live node change its whole region, if it isn't still waiting to send its last change.
+fn Ring.saturate(edit self) {
+  for node in 0..@node_count() {
+    if not @is_alive(node) { continue }
+    version = @version(node, node)
+    reader = (node + 1) % @node_count()
+    if not @is_alive(reader) or @version(reader, node) >= version - 1 {
+      fill_and_publish(edit self, node, u8(1 + version % 255))
+    }
+  }
+}
+
+// The nodes before `heir` die, and the rest saturate the ring. Returns the ticks from the deaths
+// until the heir has had all the dead regions back.
+fn Ring.ticks_to_recover(edit self, heir: Int) -> Int {
+  for node in 0..heir { fill_and_publish(edit self, node, 1) }
+  @settle()
+  died_at = @now
+  for node in 0..heir { @kill(node) }
+  while @now < died_at + 2 * lap_of_links(self) or is_copying(self, heir) {
+    if (@now - died_at) % 1000 < 2 { @saturate() }
+    @run(1)
+  }
+
+  @now - died_at
+}
+
+test "the recovery bound covers sending a large dead region on a saturated ring" {
+  var ring = Ring.new([65_536; 4])
+  ticks = ring.ticks_to_recover(1)
+  expect ticks <= ring.recovery_bound()
+
+  // The ring really was saturated, and the bound is within a few times of what it took.
+  expect ring.recovery_bound() < 4 * ticks
+}
+
+test "the recovery bound covers every dead region that one node has to send" {
+  dead = each(1..=4)
+  sizes = List.filled(dead, 2048) + List.filled(11, 32_768)
+  var ring = Ring.new(sizes, Options { link_delay: 1, frame_words: 2, buffer_words: 2 })
+  ticks = ring.ticks_to_recover(dead)
+  expect ticks <= ring.recovery_bound()
+
+  // Each region takes 258 frames, and the heir sent one of its own for each. The more nodes are
+  // dead, the more of the ring it gets, and the looser the bound is.
+  expect ring.traffic(dead).frames >= 2 * 258 * dead
+  expect ring.recovery_bound() < [3, 5, 5, 7][dead - 1] * ticks
+}
 
 const speakers = 6
 
@@ -75,4 +145,37 @@ test "a node joins a full ring in time, though its heir has changes waiting and 
     if rng.chance(correcting) { ring.correct(heir) }
     ring.crowd_until(min(ring.now + 1000, deadline))
   }
+}
+
+test "two nodes that join together are alive in time, while the others keep the ring full" {
+  var ring = Ring.new(List.filled(7, 4784) + [4600], Options { link_delay: 500 })
+  for node in 5..8 {
+    write_and_publish(edit ring, node, List.filled(ring.region(node).size(), u8(1)))
+  }
+
+  ring.settle()
+  ring.kill(5)
+  ring.kill(6)
+  ring.run(8000)
+  ring.restart(5)
+  ring.run(1000)
+  ring.restart(6)
+
+  // They're held to the part of the recovery bound that this ring should need. That's three laps of
+  // the links, three frames to ask, and the 40 frames of each of their regions, which take turns
+  // with the heir's own. The rest is for corrections by the heir or the joining nodes, which make
+  // none here.
+  (lap, frame) = (8 * 500, 8 * (500 + 16 + 16) + 32)
+  bound = 3 * lap + 3 * frame + 2 * (40 + 40) * frame
+  expect bound == 710_944 and ring.recovery_bound() >= bound
+
+  for tick in 0..bound by 100 {
+    speaker = tick / 160_000 % 5
+    ring.write(speaker, ring.region(speaker).start, [u8(1 + tick / 100 % 2); 4784])
+    ring.correct(speaker)
+    if tick == 7000 { write_and_publish(edit ring, 7, [2; 4599]) }
+    ring.run(min(100, bound - tick))
+  }
+
+  expect ring.is_alive(5) and ring.is_alive(6)
 }

@@ -257,26 +257,6 @@ test "an heir stops sending the region of a node that has come back" {
   expect ring.traffic(1) == before and ring.memory(2) == [1; 800]
 }
 
-test "while a node joins, the recovery bound covers its asking, and the heirs or the owners" {
-  var ring = Ring.new([4096, 4096, 4096, 1024], Options { link_delay: 10 })
-
-  // A lap of the links is 40 ticks, and a frame may take 200. The regions take 35 or 9 frames.
-  asking = 3 * 40 + 3 * 200
-  kill_and_restart(edit ring, 3)
-  expect ring.recovery_bound() == asking + (4 * 35 + 9) * 200
-  ring.kill(1)
-  ring.kill(2)
-  expect ring.recovery_bound() == asking + (4 * 35 + 35 + 35 + 9) * 200
-
-  // With eight nodes, a lap is 80 ticks, and a frame may take 368.
-  ring = Ring.new([4096; 8], Options { link_delay: 10 })
-  for node in 2..8 { ring.kill(node) }
-  ring.restart(2)
-  expect ring.recovery_bound() == 3 * 80 + 3 * 368 + 2 * 6 * 35 * 368
-  ring.restart(3)
-  expect ring.recovery_bound() == 3 * 80 + 3 * 368 + (2 * 6 + 1) * 35 * 368
-}
-
 test "all but one node of the largest ring come back together, with any size of frame" {
   frame_words = each(2, 256)
   sizes = List.filled_by(256, node => if node % 85 == 0 { 20 } else { 0 })
@@ -291,36 +271,6 @@ test "all but one node of the largest ring come back together, with any size of 
   for node in 0..256 {
     expect ring.memory(node) == concat([[1; 20], [2; 20], [3; 20], [4; 20]])
   }
-}
-
-test "two nodes that join together are alive in time, while the others keep the ring full" {
-  var ring = Ring.new(List.filled(7, 4784) + [4600], Options { link_delay: 500 })
-  for node in 5..8 {
-    write_and_publish(edit ring, node, List.filled(ring.region(node).size(), u8(1)))
-  }
-
-  ring.settle()
-  ring.kill(5)
-  ring.kill(6)
-  ring.run(8000)
-  ring.restart(5)
-  ring.run(1000)
-  ring.restart(6)
-
-  // The rest of the bound is for corrections by the heir or the joining nodes, which make none
-  // here.
-  bound = 710_944
-  expect ring.recovery_bound() >= bound
-
-  for tick in 0..bound by 100 {
-    speaker = tick / 160_000 % 5
-    ring.write(speaker, ring.region(speaker).start, [u8(1 + tick / 100 % 2); 4784])
-    ring.correct(speaker)
-    if tick == 7000 { write_and_publish(edit ring, 7, [2; 4599]) }
-    ring.run(min(100, bound - tick))
-  }
-
-  expect ring.is_alive(5) and ring.is_alive(6)
 }
 
 test "a display that keeps crashing doesn't freeze a healthy one" {
