@@ -49,6 +49,26 @@ test "a node that doesn't exist is refused" {
   expect ring.correction_limit(node) fails :no_such_node(_)
 }
 
+fn refusal_text(call: fn() fails Refusal) -> Text {
+  call() catch refusal { return "{refusal}" }
+  "not refused"
+}
+
+test "each refusal says what's wrong" {
+  var ring = Ring.new([1024, 8, 0])
+  expect refusal_text(() => ring.kill(3)) == "the ring has no node 3"
+  expect refusal_text(() => ring.kill(-1)) == "the ring has no node -1"
+  expect refusal_text(() => ring.write(1, 0, [1])) == "node 1 can only write inside its own region"
+  expect refusal_text(() => ring.restart(1)) == "node 1 is alive"
+  ring.kill(1)
+  expect refusal_text(() => ring.publish(1)) == "node 1 is dead"
+  ring.restart(1)
+  expect refusal_text(() => ring.publish(1)) == "node 1 is still joining"
+  ring.kill(0)
+  ring.kill(2)
+  expect refusal_text(() => ring.restart(0)) == "no node is alive to learn from"
+}
+
 test "a ring that couldn't work is refused" {
   expect Ring.new([]) fails :bad_node_count(0)
   expect Ring.new(List.filled(257, 1)) fails :bad_node_count(257)
@@ -57,6 +77,22 @@ test "a ring that couldn't work is refused" {
   expect Ring.new([1], Options { link_delay: each(0, 1 << 32) }) fails :bad_link_delay(_)
   expect Ring.new([1], Options { frame_words: each(1, 257) }) fails :bad_frame_words(_)
   expect Ring.new([1], Options { buffer_words: each(15, 1 << 32) }) fails :bad_buffer_words(_)
+}
+
+fn setup_error_text(region_sizes: [Int], options: Options) -> Text {
+  _ = Ring.new(region_sizes, options) catch error { return "{error}" }
+  "not refused"
+}
+
+test "a setup with several faults is refused for the first" {
+  var options = Options { link_delay: 0, frame_words: 1, buffer_words: 0 }
+  expect setup_error_text([], options) == "a ring has 1 to 256 nodes, not 0"
+  expect setup_error_text([8, -1], options) == "a region has 0 to 4294967295 bytes, not -1"
+  expect setup_error_text([8], options) == "link_delay has to be 1 to 4294967295, not 0"
+  options.link_delay = 4
+  expect setup_error_text([8], options) == "frame_words has to be 2 to 256, not 1"
+  options.frame_words = 16
+  expect setup_error_text([8], options) == "buffer_words has to be frame_words to 4294967295, not 0"
 }
 
 test "a ring is refused if its bounds would be too long to count" {

@@ -27,6 +27,24 @@ test "traffic takes the same time whatever the clock reads" {
   }
 }
 
+// Runs a new ring for each of these times in turn, and reads its clock.
+fn time_after(runs: [Int]) -> Int {
+  var ring = Ring.new([8])
+  for ticks in runs { ring.run(ticks) }
+  ring.now
+}
+
+test "running backwards or past the largest Int panics" {
+  sim.allow_panics(1)
+  (first, second) = each((0, -1), (1, Int.max_value()))
+  expect tasks.isolated(() => time_after([first, second])) fails tasks.StopReport {
+    reason: :panic,
+    ..,
+  }
+
+  expect time_after([0, Int.max_value()]) == Int.max_value()
+}
+
 // Publishes a byte when the clock has this many ticks left, and then settles.
 fn settle_with_ticks_left(ticks: Int) -> Ring {
   var ring = Ring.new([1, 0])

@@ -11,6 +11,15 @@ test "the delay bound counts every frame of a whole region, and every buffer on 
   expect ring.delay_bound(owner) == 2 * frames * 86
 }
 
+test "a node's delay bound and correction limit are the same while it's dead or joining" {
+  var ring = Ring.new([1_048_576, 64, 0])
+  expect ring.delay_bound(0) == 2_446_920 and ring.correction_limit(0) == 1_223_320
+  ring.kill(0)
+  expect ring.delay_bound(0) == 2_446_920 and ring.correction_limit(0) == 1_223_320
+  ring.restart(0)
+  expect ring.delay_bound(0) == 2_446_920 and ring.correction_limit(0) == 1_223_320
+}
+
 test "the recovery bound is two laps of the links, and twice each dead region" {
   var ring = Ring.new([1024, 0, 4096, 200], Options { link_delay: 10 })
   expect ring.recovery_bound() == 80
@@ -30,6 +39,12 @@ test "an heir's own region doesn't count in the recovery bound" {
   expect ring.recovery_bound() == 80 + 2 * 1 * 200
   ring.kill(3)
   expect ring.recovery_bound() == 80 + 2 * (1 + 9) * 200
+}
+
+test "with no node left to be an heir, the recovery bound counts each region once" {
+  var ring = Ring.new([1024, 0, 4096, 200], Options { link_delay: 10 })
+  for node in 0..4 { ring.kill(node) }
+  expect ring.recovery_bound() == 80 + (9 + 1 + 35 + 2) * 200
 }
 
 test "while a node joins, the recovery bound covers its asking, and the heirs or the owners" {

@@ -1,6 +1,6 @@
 // Corrections, which replace an update that's still going out.
 import mirrorring { Options, Ring, Traffic }
-import ./helpers { fill_and_publish, fill_draft }
+import ./helpers { fill_and_publish, fill_draft, kill_and_restart }
 
 // Node 0 filled its region with 1s this many ticks ago. That update takes 9 frames and 139 words.
 fn sending_ones(ticks: Int) -> Ring {
@@ -272,6 +272,21 @@ test "the time for replacing begins again with a fresh update, and after a death
   before = ring.version(2, 0)
   ring.correct_until(ring.now + 1100)
   expect ring.watch(2) == [before, ring.version(0, 0)]
+}
+
+test "deaths that keep restarting the wait let corrections hold back every update" {
+  var ring = Ring.new([1024, 0, 0])
+  has_deaths = each(true, false)
+  for step in 0..250 {
+    if has_deaths and step > 0 and step % 25 == 0 { kill_and_restart(edit ring, 2) }
+    fill_draft(edit ring, 0, u8(step + 1))
+    ring.correct(0)
+    ring.run(40)
+    if ring.now >= 2520 { expect (ring.version(1, 0) == 0) == has_deaths }
+  }
+
+  ring.settle()
+  expect ring.all_read([250; 1024], 250)
 }
 
 // Node 1 keeps these long links full, so node 0 gets one frame in each lap, as its bound supposes.

@@ -1,5 +1,6 @@
 // When updates arrive and what they cost, on a ring where nobody dies.
 import mirrorring { Options, Ring, Traffic }
+import ./helpers { write_and_publish, write_draft }
 
 test "an update lands with its last word, one link later at each node" {
   var ring = Ring.new([8, 0, 0], Options { link_delay: 5 })
@@ -62,6 +63,25 @@ test "updates that have to wait travel as one" {
 
   ring.settle()
   expect ring.traffic(0).frames == 2 and ring.version(1, 0) == 100 and ring.memory(1) == [100]
+}
+
+test "a write that's undone makes no version, but a publish that's undone is still sent" {
+  var ring = Ring.new([8, 0, 0])
+  write_draft(edit ring, 0, [5])
+  expect write_and_publish(edit ring, 0, [0]) == 0 and ring.is_quiet
+
+  expect write_and_publish(edit ring, 0, [5]) == 1
+  expect write_and_publish(edit ring, 0, [0]) == 2
+  while not ring.is_quiet {
+    ring.run(1)
+    expect ring.version(1, 0) != 1 and ring.version(2, 0) != 1
+  }
+
+  for reader in 0..3 {
+    expect ring.memory(reader) == [0; 8] and ring.version(reader, 0) == 2
+  }
+
+  expect ring.traffic(0) == Traffic { frames: 1, words: 4 }
 }
 
 test "a byte far into a region arrives at its own address" {

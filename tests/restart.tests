@@ -1,7 +1,7 @@
 // Nodes that die and come back.
 import mirrorring { Options, Ring, Traffic }
 import random
-import ./helpers { kill_and_restart, versions_at, write_and_publish }
+import ./helpers { fill_and_publish, kill_and_restart, versions_at, write_and_publish }
 
 test "a restarted node is joining until it has caught up with what it missed" {
   var ring = Ring.new([8, 4, 0])
@@ -192,6 +192,22 @@ test "a node's traffic starts from zero, and what it learns counts in the sender
   for node in 0..2 { write_and_publish(edit ring, node, [9]) }
   ring.settle()
   expect ring.traffic(0).words == 218 + 4 and ring.traffic(1).words == 8 + 4
+}
+
+test "two nodes that restart together cost an owner its whole region twice" {
+  var ring = Ring.new([1024, 0, 0, 0])
+  fill_and_publish(edit ring, 0, 1)
+  ring.settle()
+  (first_to_die, frames, words) = each((2, 27, 417), (3, 18, 278))
+  for node in first_to_die..4 { ring.kill(node) }
+  ring.settle()
+  for node in first_to_die..4 { ring.restart(node) }
+  ring.settle()
+  for reader in 0..4 {
+    expect ring.memory(reader) == [1; 1024] and ring.version(reader, 0) == 1
+  }
+
+  expect ring.traffic(0) == Traffic { frames, words }
 }
 
 test "an update that only a joining node received is lost, and its version is used again" {
