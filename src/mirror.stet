@@ -7,7 +7,9 @@
 //     for each range: offset in the region: 4 bytes, size: 4 bytes, and then its bytes
 //     zeros, up to the end of a word
 import ./changes { Changes, Span, covers }
-import ./ranges { are_whole_ranges, byte_in_ranges, range_header_size, ranges_fit, ranges_join }
+import ./ranges {
+  are_whole_ranges, byte_in_ranges, max_gap, range_header_size, ranges_fit, ranges_join,
+}
 import ./wire { word_size }
 
 pub const update_header_size = 8
@@ -76,8 +78,7 @@ pub fn max_update_words(region_size: Size) -> Size {
   (update_header_size + range_header_size + region_size).ceil_div(word_size)
 }
 
-// Replaces `update` with one that has the region's changed ranges, and forgets those changes. A gap
-// is sent along with its neighbors if that costs no more than another header would.
+// Replaces `update` with one that has the region's changed ranges, and forgets those changes.
 pub fn Mirror.encode_changes(self, owner: u8, edit changes: Changes, edit update: List<u8>) {
   claim @describes(update, owner)
 
@@ -89,7 +90,7 @@ pub fn Mirror.encode_changes(self, owner: u8, edit changes: Changes, edit update
   }
 
   @begin_update(owner, edit update)
-  spans = changes.drain(range_header_size)
+  spans = changes.drain(max_gap)
   for index, span in spans {
     invariant every offset: Size {
       if covers(spans[..index], offset) {

@@ -1,6 +1,11 @@
-// What the ranges of an update mean, for the claims in mirror.stet, which has their format.
+// When changes share one of an update's ranges, and what those ranges mean in claims. mirror.stet
+// has their format.
 
 pub const range_header_size = 8
+
+// Changes with at most this many bytes between them share a range, since sending the gap costs no
+// more than another header would.
+pub const max_gap = range_header_size
 
 // The byte that an update's ranges have for an offset in its region, or none if they leave it out.
 pub spec fn byte_in_ranges(ranges: [u8], offset: Int) -> u8? {

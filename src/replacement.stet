@@ -2,8 +2,10 @@
 // encoded only as far as it's sent, and the next correction just adds its own changes.
 import ./changes { Changes, Span, covers }
 import ./mirror { marks_differences, max_update_words, update_header_size }
-import ./ranges { are_whole_ranges, byte_in_ranges, range_header_size, ranges_fit, ranges_join }
-import ./span_set { SpanSet, max_gap }
+import ./ranges {
+  are_whole_ranges, byte_in_ranges, max_gap, range_header_size, ranges_fit, ranges_join,
+}
+import ./span_set { SpanSet }
 import ./wire { word_size }
 
 pub type Replacement {

@@ -2,10 +2,7 @@
 // can be read from its start at any time, without looking at the rest.
 import sorted { SortedMap }
 import ./changes { Span }
-import ./ranges { range_header_size }
-
-// Spans with at most this many bytes between them become one.
-pub const max_gap = range_header_size
+import ./ranges { max_gap }
 
 // It maps each span's end to its start.
 pub type SpanSet { starts: SortedMap<Int, Int> }
