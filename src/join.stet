@@ -3,7 +3,7 @@
 // It sends a roll call, which has a word for each region in the form of an update's header. Every
 // node raises those words to its own versions as they pass. So they come back as the newest
 // versions that anyone has, which are the ones that the node has to reach.
-import ./mirror { Mirror, read_version, turns_into, version_of }
+import ./mirror { Header, Mirror, read_version, turns_into, version_of }
 import ./wire { RingSize, Word, word_size }
 
 pub type Join {
@@ -30,7 +30,9 @@ pub fn Join.wait(edit self, ticks: Size) -> Size {
 }
 
 pub fn write_roll_call(ring_size: RingSize, edit message: List<u8>) {
-  for owner in 0..ring_size { message.put_le64(u64(owner)) }
+  for owner in 0..ring_size {
+    message.put_le64(Header { owner: u8(owner), version: 0 }.pack())
+  }
 }
 
 // Raises each of a passing roll call's words to this node's version of its region.
@@ -47,8 +49,8 @@ pub fn answer_roll_call(edit words: [Word], versions: [Int]) {
 
   for edit word in words {
     if word is :data(asked) {
-      owner = asked & 0xff
-      word = :data(max(asked, (u64(versions[Int(owner)]) << 8) | owner))
+      Header { owner, version } = Header.unpack(asked)
+      word = :data(Header { owner, version: max(version, versions[owner]) }.pack())
     }
   }
 }

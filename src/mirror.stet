@@ -16,6 +16,15 @@ pub const update_header_size = 8
 
 pub const max_region_size = 0xffff_ffff
 
+// An update's first word, or any word of a roll call.
+pub data Header { owner: u8, version: Int }
+
+pub fn Header.pack(self) -> u64 { (u64(@version) << 8) | @owner }
+
+pub fn Header.unpack(word: u64) -> Header {
+  Header { owner: u8(word & 0xff), version: Int(word >> 8) }
+}
+
 pub type Mirror {
   // Node i owns regions[i], and this copy of it is as of that node's update number versions[i].
   pub readonly regions: List<Span>,
@@ -150,7 +159,7 @@ pub fn Mirror.begin_update(self, owner: u8, edit update: List<u8>) {
   claim @has_begun(update, owner) and update.size == update_header_size
 
   update.clear()
-  update.put_le64((u64(@versions[owner]) << 8) | owner)
+  update.put_le64(Header { owner, version: @versions[owner] }.pack())
 }
 
 fn Mirror.add_range(self, owner: u8, span: Span, edit update: List<u8>) {
@@ -272,7 +281,7 @@ pub fn read_version(update: [u8]) -> Int {
 
   claim result == version_of(update)
 
-  Int(update.load_le64(0) >> 8)
+  Header.unpack(update.load_le64(0)).version
 }
 
 // Whether an update's first range is all of its region.
