@@ -164,7 +164,10 @@ pub fn send_in_frames(edit outbox: Outbox, edit inbox: Inbox, lost: [Int]) -> Ar
 
     match word {
       :head(head) => inbox.begin_frame(head)
-      :data(_) => _ = inbox.receive_data([word], (update, _) => updates.push(copy update))
+      :data(_) => {
+        (_, ended) = inbox.receive_data([word])
+        if ended is some(head) { updates.push(copy inbox.last_message(head)) }
+      }
       :idle | :purge(_) => inbox.end_frame()
     }
 

@@ -107,7 +107,7 @@ pub fn Inbox.forget_update(edit self, sender: u8) {
 
 pub fn Inbox.is_in_roll_call(self) -> Bool { @head is some(head) and head.kind is :roll_call }
 
-// What was last handed over from this head's stream, if no other frame of it has begun since.
+// The message that ended with this head's frame, if no other frame of its stream has begun since.
 pub fn Inbox.last_message(self, head: Head) -> [u8] {
   @assemblies[stream_of(head.route.origin, head.kind)].bytes
 }
@@ -115,10 +115,10 @@ pub fn Inbox.last_message(self, head: Head) -> [u8] {
 // Says that something other than data has arrived, so any frame that was arriving is cut short.
 pub fn Inbox.end_frame(edit self) { @head = none }
 
-// Takes the run of data that `words` begins with, and returns its length. If that completes an
-// update, calls `deliver` with the update and the head of its last frame.
-pub fn Inbox.receive_data(edit self, words: [Word], deliver: fn([u8], Head)) -> Size {
-  head = @head else return words.find_where(word => word is not :data(_)) else words.size
+// Takes the run of data that `words` begins with, and returns its length. If that completes a
+// message, also returns the head of its last frame, with which `last_message` hands it over.
+pub fn Inbox.receive_data(edit self, words: [Word]) -> (Size, Head?) {
+  head = @head else return (words.find_where(word => word is not :data(_)) else words.size, none)
   edit assembly = @assemblies[stream_of(head.route.origin, head.kind)]
   var count = 0
   for word in words.first_items(@words_to_come) {
@@ -130,12 +130,9 @@ pub fn Inbox.receive_data(edit self, words: [Word], deliver: fn([u8], Head)) -> 
   @words_to_come -= count
   if @words_to_come == 0 {
     @head = none
-    if head.is_last {
-      deliver(assembly.bytes, head)
-    } else {
-      assembly.next_serial = head.serial +% 1
-    }
+    if head.is_last { return (count, head) }
+    assembly.next_serial = head.serial +% 1
   }
 
-  count
+  (count, none)
 }

@@ -15,7 +15,10 @@ fn delivered(words: [Word]) -> List<List<u8>> {
   for word in words {
     match word {
       :head(head) => inbox.begin_frame(head)
-      :data(_) => _ = inbox.receive_data([word], (update, _) => updates.push(copy update))
+      :data(_) => {
+        (_, ended) = inbox.receive_data([word])
+        if ended is some(head) { updates.push(copy inbox.last_message(head)) }
+      }
       :idle | :purge(_) => inbox.end_frame()
     }
   }

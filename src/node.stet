@@ -321,8 +321,7 @@ fn Node.receive_data(edit self, edit words: [Word]) -> (Size, Head?) {
   }
 
   is_asked = @inbox.is_in_roll_call()
-  var ended: Head? = none
-  count = @inbox.receive_data(words, (_, head) => { ended = head })
+  (count, ended) = @inbox.receive_data(words)
   if not @is_forwarding {
     words[..count].fill(:idle)
   } else if is_asked {
