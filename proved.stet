@@ -110,36 +110,36 @@ pub fn send_region_to_joiner(sender: Mirror, owner: u8, edit join: Join, edit re
   join.receive(update, edit reader)
 }
 
-pub data Arrival { updates: List<List<u8>>, has_gaps: Bool }
+pub data Arrival { messages: List<List<u8>>, has_gaps: Bool }
 
-// Sends an outbox's update from its start, with a gap in place of the words at the positions in
+// Sends an outbox's message from its start, with a gap in place of the words at the positions in
 // `lost`. The inbox may hold anything from earlier frames, such as a try that was cut short.
 pub fn send_in_frames(edit outbox: Outbox, edit inbox: Inbox, lost: [Int]) -> Arrival {
   require outbox.bytes_sent == 0, stream_of(outbox.sender, outbox.kind) < inbox.assemblies.size
-  require 0 < outbox.update.size <= 1 << 33, outbox.update.size % word_size == 0
+  require 0 < outbox.message.size <= 1 << 33, outbox.message.size % word_size == 0
 
   // Serials wrap around, so the inbox mustn't have missed billions of frames.
   proved require (frames_missed(outbox, inbox) else 0) < 1 << 31
 
-  // The update is handed over exactly as it was sent if all of it arrives, and otherwise not at
+  // The message is handed over exactly as it was sent if all of it arrives, and otherwise not at
   // all.
   claim if result.has_gaps {
-    result.updates.is_empty()
+    result.messages.is_empty()
   } else {
-    result.updates == [old outbox.update]
+    result.messages == [old outbox.message]
   }
 
   claim if lost.is_empty() { not result.has_gaps }
 
-  var updates = List<List<u8>>(), has_gaps = false, position = 0, left_in_frame = 0
+  var messages = List<List<u8>>(), has_gaps = false, position = 0, left_in_frame = 0
   while outbox.next_frame_size() is some(size) {
     invariant outbox.bytes_sent % word_size == 0
       and 0 <= left_in_frame
-      and outbox.bytes_sent + left_in_frame * word_size <= outbox.update.size
-    invariant if outbox.bytes_sent == outbox.update.size and not has_gaps {
-      updates == [outbox.update]
+      and outbox.bytes_sent + left_in_frame * word_size <= outbox.message.size
+    invariant if outbox.bytes_sent == outbox.message.size and not has_gaps {
+      messages == [outbox.message]
     } else {
-      updates.is_empty()
+      messages.is_empty()
     }
 
     invariant if has_gaps {
@@ -166,7 +166,7 @@ pub fn send_in_frames(edit outbox: Outbox, edit inbox: Inbox, lost: [Int]) -> Ar
       :head(head) => inbox.begin_frame(head)
       :data(_) => {
         (_, ended) = inbox.receive_data([word])
-        if ended is some(head) { updates.push(copy inbox.last_message(head)) }
+        if ended is some(head) { messages.push(copy inbox.last_message(head)) }
       }
       :idle | :purge(_) => inbox.end_frame()
     }
@@ -174,7 +174,7 @@ pub fn send_in_frames(edit outbox: Outbox, edit inbox: Inbox, lost: [Int]) -> Ar
     position += 1
   }
 
-  Arrival { updates, has_gaps }
+  Arrival { messages, has_gaps }
 }
 
 // How many frames have been started since the one that the inbox could join on, if there is one.
@@ -189,16 +189,16 @@ spec fn is_in_step(outbox: Outbox, inbox: Inbox, left_in_frame: Int) -> Bool {
   sent = outbox.bytes_sent
   assembly = inbox.assemblies.get(stream_of(outbox.sender, outbox.kind)) else return false
   if sent == 0 and left_in_frame == 0 { return (frames_missed(outbox, inbox) else 0) < 1 << 31 }
-  if sent > outbox.update.size or assembly.bytes != outbox.update[..sent] { return false }
+  if sent > outbox.message.size or assembly.bytes != outbox.message[..sent] { return false }
   if left_in_frame == 0 {
-    return sent == outbox.update.size or frames_missed(outbox, inbox) == 0
+    return sent == outbox.message.size or frames_missed(outbox, inbox) == 0
   }
 
   inbox.head is some(head)
     and head.route.origin == outbox.sender
     and head.kind == outbox.kind
     and head.serial == outbox.last_serial
-    and head.is_last == (sent + left_in_frame * word_size == outbox.update.size)
+    and head.is_last == (sent + left_in_frame * word_size == outbox.message.size)
     and inbox.words_to_come == left_in_frame
     and assembly.next_serial is none
 }

@@ -23,9 +23,9 @@ test "an update that has lost a word arrives when it's sent again" {
   var outbox = Outbox.new(1, 3), inbox = Inbox.new(2)
   update = List.filled_by(40, at => u8(at))
   outbox.load((edit bytes) => bytes.extend(update))
-  expect send_in_frames(edit outbox, edit inbox, [each(0..8)]).updates.is_empty()
+  expect send_in_frames(edit outbox, edit inbox, [each(0..8)]).messages.is_empty()
   outbox.restart()
-  expect send_in_frames(edit outbox, edit inbox, []).updates == [update]
+  expect send_in_frames(edit outbox, edit inbox, []).messages == [update]
 }
 
 test "a replacement reaches a reader, with just the changes or with the whole region" {

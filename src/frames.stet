@@ -1,12 +1,13 @@
-// Cuts an update into frames at the sender, and puts it together again at each receiver.
+// Cuts a message into frames at the sender, and puts it together again at each receiver. A message
+// is an update, an heir's copy of a region, a roll call or a request.
 import ./wire { FrameSize, Head, Kind, RingSize, Route, Word, stream_of, word_size }
 
-// Holds one update, from when it's loaded until all of it has come back around the ring.
+// Holds one message, from when it's loaded until all of it has come back around the ring.
 pub type Outbox {
   pub readonly sender: u8,
   pub readonly max_frame_size: FrameSize,
   pub readonly kind: Kind = :update,
-  pub readonly update: List<u8> = [],
+  pub readonly message: List<u8> = [],
   pub readonly bytes_sent: Size = 0,
   pub readonly last_serial: u32 = 0,
 }
@@ -15,22 +16,22 @@ pub fn Outbox.new(sender: u8, max_frame_size: FrameSize) -> Outbox {
   Outbox { sender, max_frame_size }
 }
 
-pub fn Outbox.is_empty(self) -> Bool { @update.is_empty() }
+pub fn Outbox.is_empty(self) -> Bool { @message.is_empty() }
 
-// Has `encode` write the next update, in whole words.
+// Has `encode` write the next message, in whole words.
 pub fn Outbox.load(edit self, encode: fn(edit List<u8>), kind: Kind = :update) {
   require @is_empty()
 
-  encode(edit @update)
+  encode(edit @message)
   @kind = kind
   @bytes_sent = 0
 }
 
-// For an update that's encoded as it goes, call this before each frame. `encode_until` has to bring
-// the update to the given size or else complete it, so that neither this frame nor the next is
+// For a message that's encoded as it goes, call this before each frame. `encode_until` has to bring
+// the message to the given size or else complete it, so that neither this frame nor the next is
 // taken for the last.
 pub fn Outbox.top_up(edit self, encode_until: fn(Size, edit List<u8>)) {
-  encode_until(@bytes_sent + 2 * @max_frame_size * word_size, edit @update)
+  encode_until(@bytes_sent + 2 * @max_frame_size * word_size, edit @message)
 }
 
 // Returns none if everything has been sent.
@@ -38,7 +39,7 @@ pub fn Outbox.next_frame_size(self) -> FrameSize? {
   if @words_unsent() > 0 { min(1 + @words_unsent(), @max_frame_size) } else { none }
 }
 
-fn Outbox.words_unsent(self) -> Int { (@update.size - @bytes_sent) / word_size }
+fn Outbox.words_unsent(self) -> Int { (@message.size - @bytes_sent) / word_size }
 
 // Begins a frame. The rest of its words come from `next_data`.
 pub fn Outbox.next_head(edit self, frame_size: FrameSize) -> Word {
@@ -55,25 +56,25 @@ pub fn Outbox.next_head(edit self, frame_size: FrameSize) -> Word {
 
 pub fn Outbox.next_data(edit self) -> Word {
   @bytes_sent += word_size
-  :data(@update.load_le64(@bytes_sent - word_size))
+  :data(@message.load_le64(@bytes_sent - word_size))
 }
 
-// Sends the update again from its start.
+// Sends the message again from its start.
 pub fn Outbox.restart(edit self) { @bytes_sent = 0 }
 
-// Says that an update of this sender's has come back whole, ending in the frame with this serial.
+// Says that a message of this sender's has come back whole, ending in the frame with this serial.
 // If that's the one that was sent last, every live node has it.
 pub fn Outbox.confirm(edit self, serial: u32) {
   if @words_unsent() == 0 and serial == @last_serial { @clear() }
 }
 
-// Drops the update, however much of it has been sent.
+// Drops the message, however much of it has been sent.
 pub fn Outbox.clear(edit self) {
-  @update.clear()
+  @message.clear()
   @bytes_sent = 0
 }
 
-// Collects each stream's frames out of the readers' sight. An update with any word missing is never
+// Collects each stream's frames out of the readers' sight. A message with any word missing is never
 // handed over.
 pub type Inbox {
   pub readonly assemblies: List<Assembly>,

@@ -1,6 +1,6 @@
-// Sends an update of `words` words, in which every byte is `fill`.
+// Sends a message of `words` words, in which every byte is `fill`.
 fn Outbox.send(edit self, words: Size, fill: u8, kind: Kind = :update) -> List<Word> {
-  @load((edit update) => update.grow_by(words * 8, fill), kind)
+  @load((edit message) => message.grow_by(words * 8, fill), kind)
   var sent = List<Word>()
   while @next_frame_size() is some(size) {
     sent.push(@next_head(size))
@@ -11,22 +11,22 @@ fn Outbox.send(edit self, words: Size, fill: u8, kind: Kind = :update) -> List<W
 }
 
 fn delivered(words: [Word]) -> List<List<u8>> {
-  var inbox = Inbox.new(2), updates = List<List<u8>>()
+  var inbox = Inbox.new(2), messages = List<List<u8>>()
   for word in words {
     match word {
       :head(head) => inbox.begin_frame(head)
       :data(_) => {
         (_, ended) = inbox.receive_data([word])
-        if ended is some(head) { updates.push(copy inbox.last_message(head)) }
+        if ended is some(head) { messages.push(copy inbox.last_message(head)) }
       }
       :idle | :purge(_) => inbox.end_frame()
     }
   }
 
-  updates
+  messages
 }
 
-test "an update is cut into full frames, and handed over with its last word" {
+test "a message is cut into full frames, and handed over with its last word" {
   words = each(1, 2, 3, 254, 255, 256, 600)
   frame_size = each(2, 4, 256)
   var outbox = Outbox.new(1, frame_size)
@@ -52,7 +52,7 @@ test "a sender's own update and its copy of another's region can alternate" {
     == [List.filled(32, u8(1)), List.filled(32, u8(2))]
 }
 
-test "whatever stretch of words is lost, only the untouched updates are handed over" {
+test "whatever stretch of words is lost, only the untouched messages are handed over" {
   var outbox = Outbox.new(0, 3)
   var sent = outbox.send(6, 1)
   outbox.confirm(3)
@@ -67,7 +67,7 @@ test "whatever stretch of words is lost, only the untouched updates are handed o
   }
 }
 
-test "the serial can wrap around in the middle of an update" {
+test "the serial can wrap around in the middle of a message" {
   var outbox = Outbox { sender: 0, max_frame_size: 2, last_serial: 0xffff_fffe }
   expect delivered(outbox.send(3, 5)).size == 1
   outbox.confirm(0)

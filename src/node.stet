@@ -116,10 +116,10 @@ pub spec fn Node.has_only_received(self, earlier: Node) -> Bool {
 // another's.
 pub spec fn Node.has_nothing_left(self) -> Bool {
   @join is none
-    and @outbox.update.is_empty()
+    and @outbox.message.is_empty()
     and @request_age is none
     and @buffer.waiting().is_empty()
-    and @recovery.update.is_empty()
+    and @recovery.message.is_empty()
     and @heir.has_copied_all(@mirror.versions)
     and every at: Size { not @unsent.is_marked(at) }
 }
@@ -192,7 +192,7 @@ fn Node.has_next_update(self) -> Bool { @request_age is not none or not @unsent.
 
 // Whether the outbox's update has a change, and isn't just a copy or the news that the node is
 // alive.
-fn Node.is_sending_changes(self) -> Bool { read_version(@outbox.update) > @delivered_version }
+fn Node.is_sending_changes(self) -> Bool { read_version(@outbox.message) > @delivered_version }
 
 // Whether a dead node's region is still to be sent, or still on its way around.
 pub fn Node.is_copying(self) -> Bool {
@@ -372,7 +372,7 @@ fn Node.end_message(edit self, head: Head) {
 
 fn Node.confirm_update(edit self, serial: u32) {
   if @outbox.is_empty() { return }
-  version = read_version(@outbox.update)
+  version = read_version(@outbox.message)
   @outbox.confirm(serial)
   if @outbox.is_empty() {
     @delivered_version = version
@@ -398,7 +398,7 @@ fn Node.receive_purge(edit self, route: Route) -> Word {
   @stop_supplying()
   @outbox_age = 0
   @unsent_age = 0
-  if @recovery.update.first() is some(owner) { @heir.forget_copy(owner) }
+  if @recovery.message.first() is some(owner) { @heir.forget_copy(owner) }
   @recovery.clear()
   :purge(onward)
 }
@@ -533,7 +533,7 @@ fn Node.load_update(edit self) {
   require @outbox.is_empty(), @without_copy is none, @replacement.is_empty()
 
   // The update has all the unsent changes.
-  claim @mirror.describes(@outbox.update, @id)
+  claim @mirror.describes(@outbox.message, @id)
   claim every held: List<u8> {
     if (old self).can_update(held) { @sends(held, @mirror.region(@id)) }
   }
@@ -541,7 +541,7 @@ fn Node.load_update(edit self) {
   // A request is kept until it's answered by an update that will do for any copy of the region.
   claim if (old self).is_copy_due() {
     every held: List<u8> {
-      if held.size == @draft.size { turns_into(@outbox.update, held, @mirror.region(@id)) }
+      if held.size == @draft.size { turns_into(@outbox.message, held, @mirror.region(@id)) }
     }
   } else {
     @request_age == old @request_age
@@ -551,7 +551,7 @@ fn Node.load_update(edit self) {
   @outbox_age = replace(edit @unsent_age, 0)
   if @take_request() is some(age) {
     if not @is_sending_changes() { @outbox_age = age }
-    @without_copy = @outbox.update
+    @without_copy = @outbox.message
     @outbox.clear()
     @outbox.load((edit update) => @mirror.encode_region(@id, edit update))
   }
@@ -576,18 +576,20 @@ fn Node.load_copy(edit self) {
   claim identical(@unsent, old @unsent) and identical(@outbox, old @outbox)
 
   // No dead region is skipped unless it was never published, or has been sent already.
-  claim @recovery.update.is_empty() == (old @heir).has_copied_all(@mirror.versions)
+  claim @recovery.message.is_empty() == (old @heir).has_copied_all(@mirror.versions)
   claim @heir.wards == old @heir.wards and every owner, version in old @heir.copied {
-    @heir.copied[owner] == version or @recovery.update.first() == u8(owner)
+    @heir.copied[owner] == version or @recovery.message.first() == u8(owner)
   }
 
   // A dead node's region goes whole, since the survivors may have any versions of it.
-  claim if @recovery.update.first() is some(owner) {
-    @heir.wards.has(owner) and @mirror.describes(@recovery.update, owner) and every held: List<u8> {
-      if held.size == @mirror.region(owner).size {
-        turns_into(@recovery.update, held, @mirror.region(owner))
+  claim if @recovery.message.first() is some(owner) {
+    @heir.wards.has(owner)
+      and @mirror.describes(@recovery.message, owner)
+      and every held: List<u8> {
+        if held.size == @mirror.region(owner).size {
+          turns_into(@recovery.message, held, @mirror.region(owner))
+        }
       }
-    }
   }
 
   owner = @heir.next_copy(@mirror.versions) else return

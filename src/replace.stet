@@ -13,14 +13,14 @@ part of node
 spec fn Node.owes(self, offset: Size) -> Bool {
   @unsent.is_marked(offset)
     or @replacement.has(offset)
-    or (@outbox.update.size >= word_size
-      and byte_in_ranges(@outbox.update[word_size..], offset) is not none)
+    or (@outbox.message.size >= word_size
+      and byte_in_ranges(@outbox.message[word_size..], offset) is not none)
 }
 
 // The outbox's update turns `before` into `after`, and so does what a death would leave of it.
 spec fn Node.sends(self, before: [u8], after: [u8]) -> Bool {
   if not @replacement.is_empty() { return @replacement.turns_into(before, after) }
-  turns_into(@outbox.update, before, after)
+  turns_into(@outbox.message, before, after)
     and if @without_copy is some(changes) { turns_into(changes, before, after) }
 }
 
@@ -50,7 +50,7 @@ pub fn Node.replace_update(edit self, max_age: Int) {
   claim every offset: Size { @owes(offset) == (old self).owes(offset) }
 
   begun = @bytes_begun()
-  if begun == @outbox.update.size { return }
+  if begun == @outbox.message.size { return }
 
   // If nothing has been sent, no time is lost.
   if begun == 0 or @outbox_age <= max_age { @is_replaced = true }
@@ -66,21 +66,21 @@ fn Node.prepare_own_frame(edit self) {
 }
 
 fn Node.encode_ahead(edit self) {
-  claim if (old @replacement).has_encoded(old @outbox.update) {
-    @replacement.has_encoded(@outbox.update)
+  claim if (old @replacement).has_encoded(old @outbox.message) {
+    @replacement.has_encoded(@outbox.message)
   }
 
-  claim @outbox.update.starts_with(old @outbox.update)
+  claim @outbox.message.starts_with(old @outbox.message)
 
   // The next frame is only the last if the update is complete.
   claim @replacement.is_complete()
-    or @outbox.update.size - @outbox.bytes_sent > @outbox.max_frame_size * word_size
+    or @outbox.message.size - @outbox.bytes_sent > @outbox.max_frame_size * word_size
 
   @outbox.top_up((size, edit update) => @replacement.encode_until(size, edit update))
 }
 
 fn Node.load_correction(edit self) {
-  claim @mirror.has_header(@outbox.update, @id) and @replacement.has_encoded(@outbox.update)
+  claim @mirror.has_header(@outbox.message, @id) and @replacement.has_encoded(@outbox.message)
 
   // It will do for a reader that missed the replaced update, and for one that got an earlier try.
   claim every missed: List<u8>, got: List<u8> {
@@ -96,7 +96,7 @@ fn Node.load_correction(edit self) {
 
   // Only the first correction of an update goes through all of its ranges.
   if @replacement.is_empty() {
-    @mirror.mark_ranges(@without_copy else @outbox.update, edit @unsent)
+    @mirror.mark_ranges(@without_copy else @outbox.message, edit @unsent)
   }
 
   age = replace(edit @unsent_age, 0)
@@ -107,7 +107,7 @@ fn Node.load_correction(edit self) {
   @outbox.clear()
   @outbox.load((edit update) => @mirror.begin_update(@id, edit update))
   if @take_request() is not none or @without_copy is not none {
-    @without_copy = @outbox.update
+    @without_copy = @outbox.message
     @replacement.widen(@mirror.bytes[start..end])
   }
 

@@ -36,8 +36,8 @@ fn Node.take_request(edit self) -> Int? {
 fn Node.stop_supplying(edit self) {
   // Only a copy is touched, and none of its changes is lost.
   claim if old @without_copy is none { identical(@outbox, old @outbox) }
-  claim if old @outbox.update.size >= word_size
-      and version_of(old @outbox.update) > @delivered_version {
+  claim if old @outbox.message.size >= word_size
+      and version_of(old @outbox.message) > @delivered_version {
     every before: List<u8>, after: List<u8> {
       if (old self).sends(before, after) and before != after { @sends(before, after) }
     }

@@ -17,7 +17,7 @@ pub type FrameSize = Int where 2 <= it <= max_frame_words
 // buffer. So any frame that a death cuts short is followed by a purge, a gap or another head.
 pub type Word = idle | head(Head) | data(u64) | purge(Route)
 
-// A head fits in 64 bits, like any other word. An update takes one or more frames, and `serial`
+// A head fits in 64 bits, like any other word. A message takes one or more frames, and `serial`
 // counts all the frames of a stream, so that a receiver can tell when it has missed one.
 pub data Head {
   serial: u32,
@@ -28,8 +28,8 @@ pub data Head {
   kind: Kind = :update,
 }
 
-// An update is of its sender's own region, and a copy is of a dead or joining node's. A joining
-// node sends a roll call and then a request, as rejoin.stet describes.
+// The kinds of message. An update is of its sender's own region, and a copy is of a dead or joining
+// node's. A joining node sends a roll call and then a request, as rejoin.stet describes.
 pub type Kind = update | region_copy | roll_call | request
 
 // Each sender has two streams of frames, so that its own updates never wait for a copy to finish.
