@@ -1,0 +1,128 @@
+// How a node fits its own frames in among the words that it passes on.
+part of node
+
+// This only keeps the counting for a part of `words` out of the proof of `run`.
+inline fn Node.transmit_between(edit self, edit words: [Word], from: Size, to: Size) {
+  claim every route: Route {
+    @carried(words, route) == (old self).carried(old words, route)
+  }
+
+  claim words[to..] == (old words)[to..]
+
+  @transmit(edit words[from..to])
+}
+
+// Replaces each word that's to be passed on with the word that goes out in its tick.
+fn Node.transmit(edit self, edit words: [Word]) {
+  claim every route: Route {
+    @carried(words, route) == (old self).carried(old words, route)
+  }
+
+  // No passing word is dropped, whatever the node has to say.
+  claim @passing(words) == (old self).passing(old words)
+
+  if words.is_empty() { return }
+  if @outbox.is_empty() and @has_next_update() and not @is_joining() { @load_update() }
+  if @is_replaced and @bytes_begun() == 0 { @load_correction() }
+  if not (@recovery.is_empty() and @heir.wards.is_empty()) { @prepare_copy() }
+  if not @outbox.is_empty() { @outbox_age += words.size }
+  if not @unsent.is_empty() { @unsent_age += words.size }
+  if not @is_joining() and edit @request_age is some(age) { age += words.size }
+
+  var at = 0
+  while at < words.size {
+    invariant @passing(words) == (old self).passing(old words)
+    invariant every route: Route {
+      @carried(words, route) == (old self).carried(old words, route)
+    }
+
+    if @buffer.is_speaking() {
+      count = min(@buffer.words_to_speak, words.size - at)
+      edit source = if @is_recovery_frame { @recovery } else { @outbox }
+      for done, edit word in words[at..at + count] {
+        invariant @passing(words) == (old self).passing(old words) + done
+        invariant every route: Route {
+          @carried(words, route) == (old self).carried(old words, route)
+        }
+
+        @buffer.hold(word)
+        word = source.next_data()
+      }
+
+      if @is_recovery_frame { @prepare_copy() }
+      @traffic.words += count
+      at += count
+    } else if @next_frame() is some((is_recovery, size)) {
+      while at < words.size and not @buffer.try_start(size, words[at]) {
+        invariant @passing(words) == (old self).passing(old words)
+        invariant every route: Route {
+          @carried(words, route) == (old self).carried(old words, route)
+        }
+
+        pass_word(edit @buffer, edit words, at)
+        at += 1
+      }
+
+      if at == words.size { return }
+      if not is_recovery { @prepare_own_frame() }
+      @buffer.hold(words[at])
+      words[at] = if is_recovery { @recovery.next_head(size) } else { @outbox.next_head(size) }
+      @is_recovery_frame = is_recovery
+      @traffic.frames += 1
+      @traffic.words += 1
+      at += 1
+    } else {
+      while at < words.size and @buffer.size > 0 {
+        invariant @passing(words) == (old self).passing(old words)
+        invariant every route: Route {
+          @carried(words, route) == (old self).carried(old words, route)
+        }
+
+        pass_word(edit @buffer, edit words, at)
+        at += 1
+      }
+
+      return  // With nothing to say and nothing waiting, the rest go straight through.
+    }
+  }
+}
+
+// Whether the next frame is from `recovery`, and its size.
+fn Node.next_frame(self) -> (Bool, FrameSize)? {
+  // Neither outbox waits for more than one frame of the other's.
+  spec has_update = @outbox.next_frame_size() is not none
+  spec has_recovery = @recovery.next_frame_size() is not none
+
+  claim (result is none) == not (has_update or has_recovery)
+  claim if result is some((is_recovery, _)) {
+    is_recovery == if has_update and has_recovery { not @is_recovery_frame } else { has_recovery }
+  }
+
+  own = @outbox.next_frame_size()
+  if @recovery.next_frame_size() is some(size) and (own is none or not @is_recovery_frame) {
+    return (true, size)
+  }
+
+  // A correction has all the bytes of an update of several frames, so its first frame is full.
+  size = try own
+  (false, if @is_replaced { @outbox.max_frame_size } else { size })
+}
+
+// Runs the buffer for a tick in which the node doesn't speak.
+inline fn pass_word(edit buffer: InsertionBuffer, edit words: [Word], at: Size) {
+  proved require not buffer.is_speaking()
+
+  claim not buffer.is_speaking()
+  claim words.count(word => word is not :idle) + buffer.size
+    == (old words).count(word => word is not :idle) + old buffer.size
+  claim every route: Route {
+    count_on(words, route) + count_on(buffer.waiting(), route)
+      == count_on(old words, route) + count_on((old buffer).waiting(), route)
+  }
+
+  words[at] = buffer.pass(words[at])
+  prove every route: Route {
+    count_on([words[at]] + buffer.waiting(), route)
+      == count_on((old buffer).waiting() + [(old words)[at]], route)
+  }
+}
