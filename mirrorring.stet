@@ -308,7 +308,7 @@ pub fn Ring.correct(edit self, node: Int) -> ignorable Int fails Refusal {
     old @nodes[node] is some(was)
       and @nodes[node] is some(sender)
       and sender.has_same_frames(was)
-      and if result == was.mirror.versions[node] { sender.has_same_update(was) }
+      and if result == was.mirror.versions[node] { sender.publisher.has_same_update(was.publisher) }
   }
 
   before = @version(node, node)

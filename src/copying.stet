@@ -22,7 +22,7 @@ fn Node.load_copy(edit self) {
   require @recovery.is_empty()
 
   // The node's own changes are still to be sent.
-  claim identical(@unsent, old @unsent) and identical(@outbox, old @outbox)
+  claim identical(@publisher, old @publisher)
 
   // No dead region is skipped unless it was never published, or has been sent already.
   claim @recovery.message.is_empty() == (old @heir).has_copied_all(@mirror.versions)

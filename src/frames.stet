@@ -8,8 +8,11 @@ pub type Outbox {
   pub readonly max_frame_size: FrameSize,
   pub readonly kind: Kind = :update,
   pub readonly message: List<u8> = [],
-  pub readonly bytes_sent: Size = 0,
   pub readonly last_serial: u32 = 0,
+
+  // How much of the message has gone out, and how much is in frames that have started.
+  pub readonly bytes_sent: Size = 0,
+  pub readonly bytes_begun: Size = 0,
 }
 
 pub fn Outbox.new(sender: u8, max_frame_size: FrameSize) -> Outbox {
@@ -24,7 +27,7 @@ pub fn Outbox.load(edit self, encode: fn(edit List<u8>), kind: Kind = :update) {
 
   encode(edit @message)
   @kind = kind
-  @bytes_sent = 0
+  @restart()
 }
 
 // For a message that's encoded as it goes, call this before each frame. `encode_until` has to bring
@@ -44,6 +47,7 @@ fn Outbox.words_unsent(self) -> Int { (@message.size - @bytes_sent) / word_size 
 // Begins a frame. The rest of its words come from `next_data`.
 pub fn Outbox.next_head(edit self, frame_size: FrameSize) -> Word {
   @last_serial +%= 1
+  @bytes_begun = @bytes_sent + (frame_size - 1) * word_size
   :head(Head {
     serial: @last_serial,
     route: Route { origin: @sender },
@@ -60,7 +64,10 @@ pub fn Outbox.next_data(edit self) -> Word {
 }
 
 // Sends the message again from its start.
-pub fn Outbox.restart(edit self) { @bytes_sent = 0 }
+pub fn Outbox.restart(edit self) {
+  @bytes_sent = 0
+  @bytes_begun = 0
+}
 
 // Says that a message of this sender's has come back whole, ending in the frame with this serial.
 // If that's the one that was sent last, every live node has it.
@@ -71,7 +78,7 @@ pub fn Outbox.confirm(edit self, serial: u32) {
 // Drops the message, however much of it has been sent.
 pub fn Outbox.clear(edit self) {
   @message.clear()
-  @bytes_sent = 0
+  @restart()
 }
 
 // Collects each stream's frames out of the readers' sight. A message with any word missing is never

@@ -1,18 +1,17 @@
 // One computer and its ring adapter. It knows of the others only by the words that reach it.
-part copying, receive, rejoin, replace, supply, transmit
+part copying, receive, rejoin, transmit
 
 import ./changes { Changes, Span }
 import ./frames { Inbox, Outbox }
 import ./heir { Heir }
 import ./insertion { InsertionBuffer }
 import ./join { Join, answer_roll_call, write_roll_call }
-import ./mirror { Mirror, are_laid_out, marks_differences, read_version, turns_into, version_of }
-import ./ranges { byte_in_ranges }
-import ./replacement { Replacement }
+import ./mirror { Mirror, are_laid_out, marks_differences, read_version, turns_into }
+import ./publisher { Publisher }
 import ./routes {
   count_on, gain, gain_of_one, gain_of_unrouted, onward_route, route_of, same_routes,
 }
-import ./wire { FrameSize, Head, RingSize, Route, Word, word_size }
+import ./wire { FrameSize, Head, RingSize, Route, Word }
 
 // What a node has put on the ring itself. `words` includes the frames' heads.
 pub data Traffic { frames: Int = 0, words: Int = 0 }
@@ -26,9 +25,6 @@ pub type Node {
   pub readonly draft: List<u8>,
   written: Changes,
 
-  // What has been published since the outbox was last loaded.
-  unsent: Changes,
-
   // This is none once the node is alive.
   pub readonly join: Join? = none,
 
@@ -36,34 +32,10 @@ pub type Node {
   inbox: Inbox,
   buffer: InsertionBuffer,
 
-  // The first is for the node's own updates, and the second is for every other kind of message.
-  // Their frames take turns.
-  outbox: Outbox,
+  // The first sends the node's own updates, and the second every other kind of message. Their
+  // frames take turns.
+  pub readonly publisher: Publisher,
   recovery: Outbox,
-
-  // Whether a correction will take the place of the rest of the update in `outbox`.
-  is_replaced: Bool = false,
-
-  // What the update in `outbox` is encoded from, if it has replaced another.
-  replacement: Replacement,
-
-  // If a joining node has asked for the region since a copy of it last began, how many ticks ago.
-  // That leaves out any in which this node was joining too.
-  request_age: Int? = none,
-
-  // If `outbox` has such a copy, this is the update that it would have had otherwise.
-  without_copy: List<u8>? = none,
-
-  // The version of the region that every live node has, and the one that had been published at the
-  // latest death.
-  delivered_version: Int = 0,
-  version_at_death: Int = 0,
-
-  // The ticks that the oldest change in `outbox`, and the oldest in `unsent`, have waited. Like the
-  // deadlines, they count from the publish, or from the latest death. A copy that has no change
-  // takes the age of its request.
-  outbox_age: Int = 0,
-  unsent_age: Int = 0,
 
   // Whether the frame that the node started last is from `recovery`.
   is_recovery_frame: Bool = false,
@@ -72,7 +44,7 @@ pub type Node {
   is_forwarding: Bool = false,
   pub readonly traffic: Traffic = Traffic {},
 }
-  claim @outbox.sender == @id and @recovery.sender == @id
+  claim @publisher.outbox.sender == @id and @recovery.sender == @id
   claim @ring_size == @mirror.regions.size and @id < @ring_size
 
   // No write is forgotten before it's published.
@@ -87,13 +59,11 @@ pub fn Node.new(id: u8, regions: [Span], frame_size: FrameSize, buffer_size: Siz
     mirror: Mirror.new(regions),
     draft: List.filled(regions[id].size(), u8(0)),
     written: Changes.new(regions[id].size()),
-    unsent: Changes.new(regions[id].size()),
     heir: Heir.new(regions.size),
     inbox: Inbox.new(regions.size),
     buffer: InsertionBuffer.new(buffer_size),
-    outbox: Outbox.new(id, frame_size),
+    publisher: Publisher.new(id, regions[id].size(), frame_size),
     recovery: Outbox.new(id, frame_size),
-    replacement: Replacement.new(regions[id].size()),
   }
 }
 
@@ -116,17 +86,27 @@ pub spec fn Node.has_only_received(self, earlier: Node) -> Bool {
 // another's.
 pub spec fn Node.has_nothing_left(self) -> Bool {
   @join is none
-    and @outbox.message.is_empty()
-    and @request_age is none
+    and @publisher.has_nothing_left()
     and @buffer.waiting().is_empty()
     and @recovery.message.is_empty()
     and @heir.has_copied_all(@mirror.versions)
-    and every at: Size { not @unsent.is_marked(at) }
 }
 
 // Whether sending the unsent changes would bring this copy of the node's region up to date.
 spec fn Node.can_update(self, held: [u8]) -> Bool {
-  marks_differences(@unsent, held, @mirror.region(@id))
+  @publisher.can_update(held, @mirror.region(@id))
+}
+
+// The frame that's going out, the passing traffic and the dead nodes' regions are as they were.
+pub spec fn Node.has_same_frames(self, earlier: Node) -> Bool {
+  identical(@buffer, earlier.buffer)
+    and identical(@recovery, earlier.recovery)
+    and identical(@heir, earlier.heir)
+    and @is_recovery_frame == earlier.is_recovery_frame
+    and @traffic == earlier.traffic
+    and if @buffer.is_speaking() and not @is_recovery_frame {
+      identical(@publisher.outbox, earlier.publisher.outbox)
+    }
 }
 
 // How many heads and purges with this route are among `words` or in the buffer, not counting one
@@ -173,26 +153,26 @@ pub fn Node.publish(edit self) {
   // The next publish only has to look at what's written after this one.
   claim @written.is_empty()
 
-  @mirror.publish(@id, @draft, @written, edit @unsent)
+  @publisher.publish(@draft, @written, edit @mirror)
   @written.clear()
+}
+
+// Makes a correction of what was just published.
+pub fn Node.replace_update(edit self, correction_limit: Int) {
+  claim @has_same_frames(old self)
+
+  // No change is forgotten, and none is added.
+  claim every offset: Size { @publisher.owes(offset) == (old @publisher).owes(offset) }
+
+  @publisher.replace_update(correction_limit)
 }
 
 // Whether the node would stay silent for as long as nothing reached it.
 pub fn Node.is_idle(self) -> Bool {
   claim if result { @has_nothing_left() }
 
-  not @is_joining()
-    and @outbox.is_empty()
-    and not @has_next_update()
-    and @buffer.size == 0
-    and not @is_copying()
+  not @is_joining() and @publisher.is_idle() and @buffer.size == 0 and not @is_copying()
 }
-
-fn Node.has_next_update(self) -> Bool { @request_age is not none or not @unsent.is_empty() }
-
-// Whether the outbox's update has a change, and isn't just a copy or the news that the node is
-// alive.
-fn Node.is_sending_changes(self) -> Bool { read_version(@outbox.message) > @delivered_version }
 
 // Runs for one tick for each word, and replaces the word that arrives with the one that goes out.
 //
@@ -272,32 +252,4 @@ pub fn Node.run(edit self, edit words: [Word]) {
   }
 
   @transmit_between(edit words, transmitted, words.size)
-}
-
-fn Node.load_update(edit self) {
-  require @outbox.is_empty(), @without_copy is none, @replacement.is_empty()
-
-  // The update has all the unsent changes.
-  claim @mirror.describes(@outbox.message, @id)
-  claim every held: List<u8> {
-    if (old self).can_update(held) { @sends(held, @mirror.region(@id)) }
-  }
-
-  // A request is kept until it's answered by an update that will do for any copy of the region.
-  claim if (old self).is_copy_due() {
-    every held: List<u8> {
-      if held.size == @draft.size { turns_into(@outbox.message, held, @mirror.region(@id)) }
-    }
-  } else {
-    @request_age == old @request_age
-  }
-
-  @outbox.load((edit update) => @mirror.encode_changes(@id, edit @unsent, edit update))
-  @outbox_age = replace(edit @unsent_age, 0)
-  if @take_request() is some(age) {
-    if not @is_sending_changes() { @outbox_age = age }
-    @without_copy = @outbox.message
-    @outbox.clear()
-    @outbox.load((edit update) => @mirror.encode_region(@id, edit update))
-  }
 }

@@ -104,7 +104,7 @@ test "a request's wait counts only while the node is alive, and a death ends it"
   _ = node.output([Word.idle; 16])
   node.answer_request()
   _ = node.output([Word.idle; 30])
-  expect node.request_age == if node.is_joining() { 0 } else { 30 }
+  expect node.publisher.request_age == if node.is_joining() { 0 } else { 30 }
   _ = node.output([Word.purge(Route { origin: 2 })])
-  expect node.request_age is none
+  expect node.publisher.request_age is none
 }

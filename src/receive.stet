@@ -84,7 +84,7 @@ fn Node.end_message(edit self, head: Head) {
   if head.route.origin != @id {
     if head.kind is :request { @answer_request() }
   } else if head.kind is :update {
-    @confirm_update(head.serial)
+    @publisher.confirm(head.serial)
   } else {
     @recovery.confirm(head.serial)
   }
@@ -92,15 +92,18 @@ fn Node.end_message(edit self, head: Head) {
   @go_on_joining(head)
 }
 
-fn Node.confirm_update(edit self, serial: u32) {
-  if @outbox.is_empty() { return }
-  version = read_version(@outbox.message)
-  @outbox.confirm(serial)
-  if @outbox.is_empty() {
-    @delivered_version = version
-    @without_copy = none
-    @replacement.clear()
+// A joining node needs whole regions, and has missed the start of any that's being sent.
+fn Node.answer_request(edit self) {
+  claim every held: List<u8> {
+    if (old self).can_update(held) { @can_update(held) }
   }
+
+  claim if @mirror.versions[@id] > 0 and @draft.size > 0 { @publisher.request_age is not none }
+
+  @heir.forget_copies()
+
+  // If this node is joining too, it may be alive and publishing before the other has its region.
+  if @draft.size > 0 and (@mirror.versions[@id] > 0 or @is_joining()) { @publisher.note_request() }
 }
 
 // Returns the purge to send on at once, or a gap if it has been all the way around.
@@ -116,10 +119,7 @@ fn Node.receive_purge(edit self, route: Route) -> Word {
   // The buffer is emptied too. It drains into the gaps that the node's own frames leave when they
   // return, and those frames may now be lost, so on a busy ring it might never drain.
   @buffer.purge()
-  @outbox.restart()
-  @stop_supplying()
-  @outbox_age = 0
-  @unsent_age = 0
+  @publisher.learn_of_death(@mirror)
   if @recovery.message.first() is some(owner) { @heir.forget_copy(owner) }
   @recovery.clear()
   :purge(onward)

@@ -1,9 +1,10 @@
-// How a restarted node joins the ring. supply.stet has how the others help it.
+// How a restarted node joins the ring. publisher.stet and copying.stet have how the others help it.
 //
 // 1. It stays bypassed until a whole lap has gone by without a purge. By then the frames of its
 //    earlier life have gone, and its heir knows of it.
 // 2. It sends a roll call, to learn which versions it needs.
-// 3. It sends a request. Each owner then sends all of its region, and each heir all of its wards'.
+// 3. It sends a request. Each owner then supplies its whole region, and each heir copies its
+//    wards'.
 // 4. Once it has caught up, it's alive, and says so with an update.
 //
 // No word is dropped to make way for it, so nobody else has to send anything again.
@@ -78,7 +79,7 @@ fn Node.join_again(edit self) {
   if join.ticks_to_wait == 0 {
     @draft = List.filled(@draft.size, u8(0))
     @mirror = Mirror.new(@mirror.regions)
-    @request_age = none
+    @publisher.forget_request()
     @inbox = Inbox.new(@ring_size)
     @buffer.purge()
   }
@@ -101,9 +102,6 @@ fn Node.go_on_joining(edit self, head: Head) {
     @recovery.load((edit message) => message.put_le64(0), :request)
   } else if join.is_caught_up(@mirror.versions) {
     @join = none
-    @delivered_version = @mirror.versions[@id]
-
-    // Even with no changes, this tells the heir that it no longer answers for this region.
-    @load_update()
+    @publisher.resume(@mirror)
   }
 }

@@ -22,12 +22,7 @@ fn Node.transmit(edit self, edit words: [Word]) {
   claim @passing(words) == (old self).passing(old words)
 
   if words.is_empty() { return }
-  if @outbox.is_empty() and @has_next_update() and not @is_joining() { @load_update() }
-  if @is_replaced and @bytes_begun() == 0 { @load_correction() }
-  if not (@recovery.is_empty() and @heir.wards.is_empty()) { @prepare_copy() }
-  if not @outbox.is_empty() { @outbox_age += words.size }
-  if not @unsent.is_empty() { @unsent_age += words.size }
-  if not @is_joining() and edit @request_age is some(age) { age += words.size }
+  @prepare_messages(words.size)
 
   var at = 0
   while at < words.size {
@@ -38,7 +33,6 @@ fn Node.transmit(edit self, edit words: [Word]) {
 
     if @buffer.is_speaking() {
       count = min(@buffer.words_to_speak, words.size - at)
-      edit source = if @is_recovery_frame { @recovery } else { @outbox }
       for done, edit word in words[at..at + count] {
         invariant @passing(words) == (old self).passing(old words) + done
         invariant every route: Route {
@@ -46,7 +40,7 @@ fn Node.transmit(edit self, edit words: [Word]) {
         }
 
         @buffer.hold(word)
-        word = source.next_data()
+        word = if @is_recovery_frame { @recovery.next_data() } else { @publisher.next_data() }
       }
 
       if @is_recovery_frame { @prepare_copy() }
@@ -64,9 +58,13 @@ fn Node.transmit(edit self, edit words: [Word]) {
       }
 
       if at == words.size { return }
-      if not is_recovery { @prepare_own_frame() }
       @buffer.hold(words[at])
-      words[at] = if is_recovery { @recovery.next_head(size) } else { @outbox.next_head(size) }
+      words[at] = if is_recovery {
+        @recovery.next_head(size)
+      } else {
+        @publisher.next_head(size, @mirror)
+      }
+
       @is_recovery_frame = is_recovery
       @traffic.frames += 1
       @traffic.words += 1
@@ -87,10 +85,21 @@ fn Node.transmit(edit self, edit words: [Word]) {
   }
 }
 
+// Loads whatever is due to go out in the next ticks. A joining node has no updates of its own, and
+// its time doesn't count as waiting.
+fn Node.prepare_messages(edit self, ticks: Size) {
+  if not @is_joining() {
+    @publisher.prepare_update(@mirror)
+    @publisher.wait(ticks)
+  }
+
+  if not (@recovery.is_empty() and @heir.wards.is_empty()) { @prepare_copy() }
+}
+
 // Whether the next frame is from `recovery`, and its size.
 fn Node.next_frame(self) -> (Bool, FrameSize)? {
   // Neither outbox waits for more than one frame of the other's.
-  spec has_update = @outbox.next_frame_size() is not none
+  spec has_update = @publisher.outbox.next_frame_size() is not none
   spec has_recovery = @recovery.next_frame_size() is not none
 
   claim (result is none) == not (has_update or has_recovery)
@@ -98,14 +107,12 @@ fn Node.next_frame(self) -> (Bool, FrameSize)? {
     is_recovery == if has_update and has_recovery { not @is_recovery_frame } else { has_recovery }
   }
 
-  own = @outbox.next_frame_size()
+  own = @publisher.next_frame_size()
   if @recovery.next_frame_size() is some(size) and (own is none or not @is_recovery_frame) {
     return (true, size)
   }
 
-  // A correction has all the bytes of an update of several frames, so its first frame is full.
-  size = try own
-  (false, if @is_replaced { @outbox.max_frame_size } else { size })
+  (false, try own)
 }
 
 // Runs the buffer for a tick in which the node doesn't speak.
