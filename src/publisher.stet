@@ -190,6 +190,21 @@ pub fn Publisher.learn_of_death(edit self, mirror: Mirror) {
   @stop_supplying()
 }
 
+// Hands the waiting so far to the update of this version, which is about to be loaded. Returns true
+// if that update takes over a request too, and so has to be a supply.
+fn Publisher.hand_over(edit self, version: Int) -> Bool {
+  // If it replaces any changes, those are its oldest.
+  if not @is_sending_changes() { @outbox_age = @unsent_age }
+  @unsent_age = 0
+
+  if @delivered_version < @version_at_death { return false }
+  request_age = @request_age.take() else return false
+
+  // A supply that has no change waits from its request.
+  if version <= @delivered_version { @outbox_age = request_age }
+  true
+}
+
 fn Publisher.load_update(edit self, mirror: Mirror) {
   require @outbox.is_empty(), @without_supply is none, @replacement.is_empty()
 
@@ -212,10 +227,9 @@ fn Publisher.load_update(edit self, mirror: Mirror) {
   }
 
   owner = @owner()
+  is_supply = @hand_over(mirror.versions[owner])
   @outbox.load((edit update) => mirror.encode_changes(owner, edit @unsent, edit update))
-  @outbox_age = replace(edit @unsent_age, 0)
-  if @take_request() is some(age) {
-    if not @is_sending_changes() { @outbox_age = age }
+  if is_supply {
     @without_supply = @outbox.message
     @outbox.clear()
     @outbox.load((edit update) => mirror.encode_region(owner, edit update))
@@ -243,27 +257,19 @@ fn Publisher.load_correction(edit self, mirror: Mirror) {
     mirror.mark_ranges(@without_supply else @outbox.message, edit @unsent)
   }
 
-  age = replace(edit @unsent_age, 0)
-  if not @is_sending_changes() { @outbox_age = age }
-
   owner = @owner()
+  is_supply = @hand_over(mirror.versions[owner]) or @without_supply is not none
   Span { start, end } = mirror.regions[owner]
   @replacement.start_over(mirror.bytes[start..end], edit @unsent)
   @outbox.clear()
   @outbox.load((edit update) => mirror.begin_update(owner, edit update))
-  if @take_request() is not none or @without_supply is not none {
+  if is_supply {
     @without_supply = @outbox.message
     @replacement.widen(mirror.bytes[start..end])
   }
 
   @encode_ahead()
   @is_replaced = false
-}
-
-// If the update that's being loaded has to be a supply, returns the age of the request that it
-// answers.
-fn Publisher.take_request(edit self) -> Int? {
-  if @delivered_version >= @version_at_death { @request_age.take() } else { none }
 }
 
 fn Publisher.encode_ahead(edit self) {
