@@ -3,7 +3,7 @@ import ./src/changes { Changes }
 import ./src/frames { Inbox, Outbox }
 import ./src/join { Join }
 import ./src/mirror { Mirror, marks_differences }
-import ./src/replacement { Replacement }
+import ./src/replacement { Extent, Replacement }
 import ./src/wire { RingSize, Route, Word, links_between, stream_of, word_size }
 
 // Follows a frame or a purge that meets these nodes in turn, and counts those that pass it on. They
@@ -54,14 +54,15 @@ pub fn send_replacement(
   sender: Mirror,
   owner: u8,
   edit replacement: Replacement,
+  extent: Extent,
   step: Size,
   edit reader: Mirror,
 ) -> List<u8> {
   require owner < sender.regions.size, reader.regions == sender.regions
   require reader.versions[owner] < sender.versions[owner], step > 0
   proved require replacement.is_at_start()
-  proved require replacement.turns_into(reader.region(owner), sender.region(owner))
-    or (replacement.is_whole and replacement.bytes == sender.region(owner))
+  proved require replacement.turns_into(reader.region(owner), sender.region(owner), extent)
+    or (extent is :whole_region and replacement.bytes == sender.region(owner))
 
   claim sender.describes(result, owner)
   claim reader.region(owner) == sender.region(owner)
@@ -71,11 +72,11 @@ pub fn send_replacement(
   sender.begin_update(owner, edit update)
   spec header = update
   while update.size >= size {
-    invariant replacement.has_encoded(update) and update.starts_with(header)
+    invariant replacement.has_encoded(update, extent) and update.starts_with(header)
     invariant update.size >= size or replacement.is_complete()
 
     size = update.size + step
-    replacement.encode_until(size, edit update)
+    replacement.encode_until(size, extent, edit update)
   }
 
   reader.apply(update)

@@ -36,8 +36,8 @@ test "a replacement reaches a reader, with just the changes or with the whole re
   written.mark(Span { start: 0, end: 1 })
   sender.publish(1, region, written, edit unsent)
   replacement.start_over(region, edit unsent)
-  is_whole = each(false, true)
-  if is_whole { replacement.widen(region) }
-  update = send_replacement(sender, 1, edit replacement, each(1, 100), edit reader)
-  expect reader == sender and update.size == if is_whole { 48 } else { 24 }
+  extent = each(Extent.all)
+  if extent is :whole_region { replacement.widen(region) }
+  update = send_replacement(sender, 1, edit replacement, extent, each(1, 100), edit reader)
+  expect reader == sender and update.size == if extent is :whole_region { 48 } else { 24 }
 }

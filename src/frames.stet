@@ -37,6 +37,12 @@ pub fn Outbox.top_up(edit self, encode_until: fn(Size, edit List<u8>)) {
   encode_until(@bytes_sent + 2 * @max_frame_size * word_size, edit @message)
 }
 
+// Keeps only this many bytes of such a message, so that it can go again with the rest encoded anew.
+pub fn Outbox.cut_back(edit self, size: Size) {
+  @message.truncate(size)
+  @restart()
+}
+
 // Returns none if everything has been sent.
 pub fn Outbox.next_frame_size(self) -> FrameSize? {
   if @words_unsent() > 0 { min(1 + @words_unsent(), @max_frame_size) } else { none }
@@ -72,7 +78,12 @@ pub fn Outbox.restart(edit self) {
 // Says that a message of this sender's has come back whole, ending in the frame with this serial.
 // If that's the one that was sent last, every live node has it.
 pub fn Outbox.confirm(edit self, serial: u32) {
-  if @words_unsent() == 0 and serial == @last_serial { @clear() }
+  if @has_ended_in(serial) { @clear() }
+}
+
+// Whether all of the message has been sent, and its last frame had this serial.
+pub fn Outbox.has_ended_in(self, serial: u32) -> Bool {
+  @words_unsent() == 0 and serial == @last_serial
 }
 
 // Drops the message, however much of it has been sent.

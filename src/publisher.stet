@@ -5,10 +5,35 @@
 // replace the update that's going out.
 import ./changes { Changes, Span }
 import ./frames { Outbox }
-import ./mirror { Mirror, marks_differences, read_version, turns_into, version_of }
+import ./mirror {
+  Mirror, marks_differences, read_version, turns_into, update_header_size, version_of,
+}
 import ./ranges { byte_in_ranges }
-import ./replacement { Replacement }
+import ./replacement { Extent, Replacement }
 import ./wire { FrameSize, Word, word_size }
+
+// What a publisher's outbox holds.
+type Contents =
+  | nothing
+
+  // An update that has just what changed.
+  | changes
+
+  // The whole region, for a joining node. The case holds the update that has just the changes,
+  // which goes in its place after a death.
+  | supply(List<u8>)
+
+  // As much of a correction as has been encoded from `replacement`. It's a supply too if it has the
+  // whole region.
+  | correction(Extent)
+
+fn Contents.extent(self) -> Extent {
+  match self {
+    :nothing | :changes => :changes
+    :supply(_) => :whole_region
+    :correction(extent) => extent
+  }
+}
 
 pub type Publisher {
   // What has been published since the outbox was last loaded.
@@ -16,14 +41,12 @@ pub type Publisher {
 
   // The update that's going out.
   pub readonly outbox: Outbox,
-
-  // If that's a supply, this is what a death would leave of it.
-  without_supply: List<u8>? = none,
+  contents: Contents = :nothing,
 
   // Whether `unsent` has a correction, which will take the place of the rest of that update.
   is_replaced: Bool = false,
 
-  // What the update is encoded from, if it has replaced another.
+  // This has room for the whole region, so it's kept from one correction to the next.
   replacement: Replacement,
 
   // The ticks that the oldest change in `unsent`, and the oldest in `outbox`, have waited. Like the
@@ -40,6 +63,10 @@ pub type Publisher {
   delivered_version: Int = 0,
   version_at_death: Int = 0,
 }
+  claim (@contents is :nothing) == @outbox.is_empty()
+  claim if @contents is :supply(changes) { not changes.is_empty() }
+  claim @contents is :correction(_) or @replacement.is_empty()
+  claim if @is_replaced { @contents is not :nothing and not @unsent.is_empty() }
 
 // All that was published or asked for has been sent, and has come back.
 pub spec fn Publisher.has_nothing_left(self) -> Bool {
@@ -60,15 +87,15 @@ pub spec fn Publisher.has_same_update(self, earlier: Publisher) -> Bool {
 
 // The outbox's update turns `before` into `after`, and so does what a death would leave of it.
 spec fn Publisher.sends(self, before: [u8], after: [u8]) -> Bool {
-  if not @replacement.is_empty() { return @replacement.turns_into(before, after) }
+  if @contents is :correction(extent) { return @replacement.turns_into(before, after, extent) }
   turns_into(@outbox.message, before, after)
-    and if @without_supply is some(changes) { turns_into(changes, before, after) }
+    and if @contents is :supply(changes) { turns_into(changes, before, after) }
 }
 
 // This byte of the region is in the outbox's update, or among the unsent changes.
 pub spec fn Publisher.owes(self, offset: Size) -> Bool {
   @unsent.is_marked(offset)
-    or @replacement.has(offset)
+    or @replacement.has(offset, @contents.extent())
     or (@outbox.message.size >= word_size
       and byte_in_ranges(@outbox.message[word_size..], offset) is not none)
 }
@@ -91,6 +118,8 @@ fn Publisher.owner(self) -> u8 { @outbox.sender }
 pub fn Publisher.is_idle(self) -> Bool { @outbox.is_empty() and not @has_next_update() }
 
 fn Publisher.has_next_update(self) -> Bool { @request_age is not none or not @unsent.is_empty() }
+
+fn Publisher.is_supplying(self) -> Bool { @contents.extent() is :whole_region }
 
 // Whether the outbox has an update with a change, and not just a supply or the news that the node
 // is alive.
@@ -116,7 +145,7 @@ pub fn Publisher.publish(edit self, draft: [u8], written: Changes, edit mirror: 
 pub fn Publisher.replace_update(edit self, correction_limit: Int) {
   require not @unsent.is_empty()
 
-  if @outbox.bytes_begun == @outbox.message.size { return }
+  if @outbox.bytes_begun >= @outbox.message.size { return }
 
   // If nothing has been sent, no time is lost.
   if @outbox.bytes_begun == 0 or @outbox_age <= correction_limit { @is_replaced = true }
@@ -160,7 +189,7 @@ pub fn Publisher.next_frame_size(self) -> FrameSize? {
 pub fn Publisher.next_head(edit self, frame_size: FrameSize, mirror: Mirror) -> Word {
   if @is_replaced {
     @load_correction(mirror)
-  } else if not @replacement.is_empty() {
+  } else if @contents is :correction(_) {
     @encode_ahead()
   }
 
@@ -171,14 +200,9 @@ pub fn Publisher.next_data(edit self) -> Word { @outbox.next_data() }
 
 // Says that an update has come back whole, ending in the frame with this serial.
 pub fn Publisher.confirm(edit self, serial: u32) {
-  if @outbox.is_empty() { return }
-  version = read_version(@outbox.message)
-  @outbox.confirm(serial)
-  if @outbox.is_empty() {
-    @delivered_version = version
-    @without_supply = none
-    @replacement.clear()
-  }
+  if @outbox.is_empty() or not @outbox.has_ended_in(serial) { return }
+  @delivered_version = read_version(@outbox.message)
+  @drop_update()
 }
 
 // Some of the update may have been lost, so it goes again from its start.
@@ -206,7 +230,7 @@ fn Publisher.hand_over(edit self, version: Int) -> Bool {
 }
 
 fn Publisher.load_update(edit self, mirror: Mirror) {
-  require @outbox.is_empty(), @without_supply is none, @replacement.is_empty()
+  require @contents is :nothing
 
   // The update has all the unsent changes.
   claim mirror.describes(@outbox.message, @owner())
@@ -229,8 +253,9 @@ fn Publisher.load_update(edit self, mirror: Mirror) {
   owner = @owner()
   is_supply = @hand_over(mirror.versions[owner])
   @outbox.load((edit update) => mirror.encode_changes(owner, edit @unsent, edit update))
+  @contents = :changes
   if is_supply {
-    @without_supply = @outbox.message
+    @contents = :supply(@outbox.message)
     @outbox.clear()
     @outbox.load((edit update) => mirror.encode_region(owner, edit update))
   }
@@ -238,43 +263,49 @@ fn Publisher.load_update(edit self, mirror: Mirror) {
 
 // Loads one update that has both the outbox's changes and the unsent ones.
 fn Publisher.load_correction(edit self, mirror: Mirror) {
-  claim mirror.has_header(@outbox.message, @owner()) and @replacement.has_encoded(@outbox.message)
+  claim @contents is :correction(_) and mirror.has_header(@outbox.message, @owner())
+  claim @replacement.has_encoded(@outbox.message, @contents.extent())
 
   // It will do for a reader that missed the replaced update, and for one that got an earlier try.
   claim every missed: List<u8>, got: List<u8> {
     region = mirror.region(@owner())
     if (old self).sends(missed, got) and (old self).can_update(got, region) {
-      @replacement.turns_into(missed, region) and @replacement.turns_into(got, region)
+      @sends(missed, region) and @sends(got, region)
     }
   }
 
   // It's a supply if it replaces one, or if one is due. A request is only forgotten for a supply.
-  claim if old @without_supply is not none or (old self).is_supply_due() { @replacement.is_whole }
-  claim @replacement.is_whole or @request_age == old @request_age
-
-  // Only the first correction of an update goes through all of its ranges.
-  if @replacement.is_empty() {
-    mirror.mark_ranges(@without_supply else @outbox.message, edit @unsent)
-  }
+  claim if (old self).is_supplying() or (old self).is_supply_due() { @is_supplying() }
+  claim @is_supplying() or @request_age == old @request_age
 
   owner = @owner()
-  is_supply = @hand_over(mirror.versions[owner]) or @without_supply is not none
+  is_supply = @hand_over(mirror.versions[owner]) or @is_supplying()
+
+  // Only the first correction of an update goes through all of its ranges.
+  match @contents {
+    :changes => mirror.mark_ranges(@outbox.message, edit @unsent)
+    :supply(changes) => mirror.mark_ranges(changes, edit @unsent)
+    :nothing | :correction(_) => {}
+  }
+
   Span { start, end } = mirror.regions[owner]
   @replacement.start_over(mirror.bytes[start..end], edit @unsent)
-  @outbox.clear()
-  @outbox.load((edit update) => mirror.begin_update(owner, edit update))
-  if is_supply {
-    @without_supply = @outbox.message
+  if is_supply and @contents is not :correction(:whole_region) {
     @replacement.widen(mirror.bytes[start..end])
   }
 
-  @encode_ahead()
+  @outbox.clear()
+  @outbox.load((edit update) => mirror.begin_update(owner, edit update))
+  @contents = :correction(if is_supply { :whole_region } else { :changes })
   @is_replaced = false
+  @encode_ahead()
 }
 
 fn Publisher.encode_ahead(edit self) {
-  claim if (old @replacement).has_encoded(old @outbox.message) {
-    @replacement.has_encoded(@outbox.message)
+  proved require @contents is :correction(_)
+
+  claim if (old @replacement).has_encoded(old @outbox.message, @contents.extent()) {
+    @replacement.has_encoded(@outbox.message, @contents.extent())
   }
 
   claim @outbox.message.starts_with(old @outbox.message)
@@ -283,7 +314,8 @@ fn Publisher.encode_ahead(edit self) {
   claim @replacement.is_complete()
     or @outbox.message.size - @outbox.bytes_sent > @outbox.max_frame_size * word_size
 
-  @outbox.top_up((size, edit update) => @replacement.encode_until(size, edit update))
+  extent = @contents.extent()
+  @outbox.top_up((size, edit update) => @replacement.encode_until(size, extent, edit update))
 }
 
 // A death makes the joining nodes start again, so their requests are forgotten, and only the
@@ -291,7 +323,7 @@ fn Publisher.encode_ahead(edit self) {
 // keep them from every reader.
 fn Publisher.stop_supplying(edit self) {
   // Only a supply is touched, and none of its changes is lost.
-  claim if old @without_supply is none { identical(@outbox, old @outbox) }
+  claim if not (old self).is_supplying() { identical(@outbox, old @outbox) }
   claim if old @outbox.message.size >= word_size
       and version_of(old @outbox.message) > @delivered_version {
     every before: List<u8>, after: List<u8> {
@@ -300,17 +332,27 @@ fn Publisher.stop_supplying(edit self) {
   }
 
   @forget_request()
-  changes = @without_supply.take() else return
-  has_changes = @is_sending_changes()
-  @outbox.clear()
-  if not has_changes {
-    @is_replaced = false
-    return
+  match @contents {
+    :supply(changes) if @is_sending_changes() => {
+      @outbox.clear()
+      @outbox.load((edit update) => update.extend(changes))
+      @contents = :changes
+    }
+    :supply(_) => @drop_update()
+    :correction(:whole_region) => {
+      // It keeps its header, since the node may have published a later version meanwhile.
+      @outbox.cut_back(update_header_size)
+      @replacement.rewind()
+      @contents = :correction(:changes)
+      @encode_ahead()
+    }
+    :nothing | :changes | :correction(:changes) => {}
   }
+}
 
-  @outbox.load((edit update) => update.extend(changes))
-  if not @replacement.is_empty() {
-    @replacement.narrow()
-    @encode_ahead()
-  }
+fn Publisher.drop_update(edit self) {
+  @outbox.clear()
+  @replacement.clear()
+  @contents = :nothing
+  @is_replaced = false
 }

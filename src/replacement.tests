@@ -19,11 +19,11 @@ test "however it's pieced together, it's the update that has all the same change
     mirror.publish(0, draft, written, edit changed)
     replacement.start_over(draft, edit written)
     mirror.begin_update(0, edit update)
-    replacement.encode_until(size, edit update)
+    replacement.encode_until(size, :changes, edit update)
   }
 
   for size in update.size..320 by step {
-    replacement.encode_until(size, edit update)
+    replacement.encode_until(size, :changes, edit update)
     expect update.size < size + word_size
   }
 
