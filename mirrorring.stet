@@ -8,8 +8,9 @@ pub module
 
 part src/clock
 
+import ./src/bounds { Bounds, NodeState }
 import ./src/changes
-import ./src/mirror { are_laid_out, lay_out, max_region_size, max_update_words }
+import ./src/mirror { are_laid_out, lay_out, max_region_size }
 import ./src/node as station { Node }
 import ./src/wire { FrameSize, Route, Word, max_frame_words, max_nodes }
 
@@ -52,14 +53,6 @@ SetupError is Shown {
 // A link or a buffer of this many words would fill 64 GiB.
 const max_setting = 0xffff_ffff
 
-// With this limit, the bounds fit in an Int even when all the nodes but one have died.
-const max_transfer_ticks = 1 << 54
-
-type TransferTicks = Int where 0 <= it <= max_transfer_ticks
-
-// Asking takes at most 258 frames, and each takes under 2^42 ticks.
-type AskingTicks = Int where 0 <= it <= 258 << 42
-
 pub type Refusal =
   | no_such_node(Int)
   | dead(Int)
@@ -84,11 +77,7 @@ Refusal is Shown {
 pub type Ring {
   options: Options,
   regions: List<Span>,
-
-  // The `transfer_bound` of each region.
-  transfer_bounds: List<TransferTicks>,
-  asking_bound: AskingTicks,
-  frame_bound: TransferTicks,
+  bounds: Bounds,
 
   // A node is none while it's dead.
   nodes: List<Node?>,
@@ -106,7 +95,7 @@ pub type Ring {
   // node is joining.
   pub readonly is_quiet: Bool = true,
 }
-  claim @regions.size == @transfer_bounds.size == @nodes.size and @nodes.size <= max_nodes
+  claim @regions.size == @bounds.transfers.size == @nodes.size and @nodes.size <= max_nodes
 
   // The nodes agree on who owns which addresses.
   claim are_laid_out(@regions, @regions.last()?.end else 0)
@@ -166,25 +155,15 @@ pub fn Ring.new(region_sizes: [Int], options: Options = Options {}) -> Ring fail
   frame_size = FrameSize.of(frame_words) else fail :bad_frame_words(frame_words)
   if not (frame_size <= buffer_words <= max_setting) { fail :bad_buffer_words(buffer_words) }
 
-  var transfer_bounds = List<TransferTicks>()
-  for node, size in region_sizes {
-    ticks = transfer_bound(size, region_sizes.size, options) else fail :delay_too_long(node)
-    transfer_bounds.push(ticks)
+  bounds = Bounds.new(region_sizes, link_delay, frame_size, buffer_words) catch too_slow {
+    fail :delay_too_long(too_slow.node)
   }
 
   regions = lay_out(region_sizes)
   nodes =
     List.filled_by(regions.size, id => some(Node.new(u8(id), regions, frame_size, buffer_words)))
   links = List.filled(regions.size * link_delay, Word.idle)
-  Ring {
-    options,
-    regions,
-    transfer_bounds,
-    asking_bound: asking_bound(regions.size, options),
-    frame_bound: frame_bound(regions.size, options),
-    nodes,
-    links,
-  }
+  Ring { options, regions, bounds, nodes, links }
 }
 
 pub fn Ring.node_count(self) -> Size { @nodes.size }
@@ -415,9 +394,8 @@ pub fn Ring.restart(edit self, node: Int) fails Refusal {
 pub fn Ring.delay_bound(self, owner: Int) -> Int fails Refusal {
   claim never panics
 
-  // The update may have to wait for the one before it. A correction only makes it start over while
-  // there's still time: see `correction_limit`.
-  2 * (@transfer_bounds.get(owner) else fail :no_such_node(owner))
+  if not (0 <= owner < @nodes.size) { fail :no_such_node(owner) }
+  @bounds.delay(owner)
 }
 
 // The most ticks that the oldest change in this node's update can have waited, if a correction is
@@ -427,9 +405,8 @@ pub fn Ring.correction_limit(self, owner: Int) -> Int fails Refusal {
   claim never panics
   claim if 0 <= owner < @nodes.size { succeeds } else { fails :no_such_node(_) }
 
-  // This leaves time for the frame that's going out, and then for the whole region, since more may
-  // be published meanwhile.
-  @delay_bound(owner) - @frame_bound - @transfer_bounds[owner]
+  if not (0 <= owner < @nodes.size) { fail :no_such_node(owner) }
+  @bounds.correction_limit(owner)
 }
 
 // The most ticks from the latest death or restart until the live nodes agree on every dead node's
@@ -437,56 +414,12 @@ pub fn Ring.correction_limit(self, owner: Int) -> Int fails Refusal {
 pub fn Ring.recovery_bound(self) -> Int {
   claim never panics
 
-  var resending = 0, longest = 0, has_heir = false, joiners = 0
-  for node, ticks in @transfer_bounds {
-    invariant 0 <= resending <= (node - Int(has_heir)) * max_transfer_ticks
-
-    if @is_alive(node) { has_heir = true } else { resending += ticks }
-    if @is_joining(node) { joiners += 1 }
-    if @nodes[node] is not none { longest = max(longest, ticks) }
-  }
-
-  // A purge takes up to two laps. Then the heirs send the regions of those that aren't alive, and
-  // each frame may have to wait for one of the heir's own.
-  purging = 2 * @links.size
-  var copying = if has_heir { 2 * resending } else { resending }
-  if joiners == 0 { return purging + copying }
-
-  // A joining node waits one more lap, and then asks, and the heirs begin again.
-  asking = @links.size + @asking_bound
-
-  // A node that comes alive before its heir begins on its region sends that to the others itself.
-  // The heir had time to send it twice, but a correction may first cut short a third.
-  if joiners > 1 { copying += longest }
-
-  // Meanwhile each owner sends the changes that go first, and then its whole region. With
-  // corrections, each may take its delay bound. If it's an heir, those frames come in between.
-  supplying = 4 * longest + resending
-  purging + asking + max(copying, supplying)
+  @bounds.recovery(node => @state_of(node))
 }
 
-// The most ticks that it takes to send a region and get it back, or none if that's too many.
-fn transfer_bound(region_size: Size, node_count: Size, options: Options) -> TransferTicks? {
-  frames = max_update_words(region_size).ceil_div(options.frame_words - 1)
-  TransferTicks.of(try frames.checked_mul(frame_bound(node_count, options)))
-}
-
-// The most ticks for a roll call and a request to go around, and for an heir to end a frame of a
-// copy that it has to begin again.
-fn asking_bound(node_count: Size, options: Options) -> AskingTicks {
-  (node_count.ceil_div(options.frame_words - 1) + 2) * frame_bound(node_count, options)
-}
-
-// The most ticks that each frame adds to the time to send something and get it back.
-fn frame_bound(node_count: Size, options: Options) -> Int {
-  Options { link_delay, frame_words, buffer_words } = options
-
-  // At each node a word waits for at most the words ahead of it, and one of that node's frames.
-  lap = node_count * (link_delay + buffer_words + frame_words)
-
-  // A node's buffer never holds more words than the node has on the ring, so it's empty a lap after
-  // the node last spoke. The node then lets one passing frame finish, and sends its own.
-  lap + 2 * frame_words
+fn Ring.state_of(self, node: Size) -> NodeState {
+  found = @nodes[node] else return :dead
+  if found.is_joining() { :joining } else { :alive }
 }
 
 // Lets time pass. Once the ring is quiet, the rest of the ticks cost nothing.

@@ -99,8 +99,7 @@ test "a ring is refused if its bounds would be too long to count" {
   options = Options { link_delay: 1, frame_words: 2, buffer_words: 0xffff_ffff }
   expect Ring.new([0, 0xffff_ffff], options) fails :delay_too_long(1)
 
-  // This region takes 2^22 frames, and each may take 2^32 ticks.
+  // This region takes one frame more than 2^22, and each may take 2^32 ticks.
   longest = Options { ..options, buffer_words: (1 << 32) - 7 }
-  expect transfer_bound((1 << 25) - 16, 1, longest) == 1 << 54
   expect Ring.new([(1 << 25) - 15], longest) fails :delay_too_long(0)
 }
