@@ -128,6 +128,21 @@ spec fn Ring.has_only_changed(self, node: Int, earlier: Ring) -> Bool {
     and every id, was in earlier.nodes { id == node or identical(@nodes[id], was) }
 }
 
+// Only the node's own copy of its own region has changed, and it has the whole draft. That's this
+// version, which is one more than before if any byte changed.
+spec fn Ring.has_published(self, node: Int, version: Int, earlier: Ring) -> Bool fails Refusal {
+  writer = earlier.nodes[node] else return false
+  Span { start, end } = @regions[node]
+  was = earlier.memory(node)
+  @has_only_changed(node, earlier)
+    and @memory(node) == was[..start] + writer.draft + was[end..]
+    and version == @version(node, node)
+    and version == earlier.version(node, node) + Int(@memory(node) != was)
+    and every owner in 0..@nodes.size {
+      owner == node or @version(node, owner) == earlier.version(node, owner)
+    }
+}
+
 // Makes a node for each size, numbered from 0 in ring order. Their regions lie end to end, and
 // start as zeros. A node that only reads can have a size of 0.
 pub fn Ring.new(region_sizes: [Int], options: Options = Options {}) -> Ring fails SetupError {
@@ -229,23 +244,7 @@ pub fn Ring.write(edit self, node: Int, address: Int, bytes: [u8]) fails Refusal
 pub fn Ring.publish(edit self, node: Int) -> ignorable Int fails Refusal {
   claim succeeds == (old self).is_alive(node)
   claim if fails { identical(self, old self) }
-
-  // Only the node's own copy of its own region changes, and it gets the whole draft.
-  claim @has_only_changed(node, old self)
-  claim if succeeds {
-    Span { start, end } = @regions[node]
-    was = (old self).memory(node)
-    old @nodes[node] is some(writer) and @memory(node) == was[..start] + writer.draft + was[end..]
-  }
-
-  // The version goes up by one if any byte changed.
-  claim if succeeds {
-    result == @version(node, node)
-      and result == (old self).version(node, node) + Int(@memory(node) != (old self).memory(node))
-      and every owner in 0..@nodes.size {
-        owner == node or @version(node, owner) == (old self).version(node, owner)
-      }
-  }
+  claim if succeeds { @has_published(node, result, old self) }
 
   edit owner = @live_node(node)
   owner.publish()
@@ -267,22 +266,10 @@ pub fn Ring.correct(edit self, node: Int) -> ignorable Int fails Refusal {
   // It's refused, and changes what can be read, just as a publish does.
   claim succeeds == (old self).is_alive(node)
   claim if fails { identical(self, old self) }
-  claim @has_only_changed(node, old self) and @links == old @links
-  claim if succeeds {
-    Span { start, end } = @regions[node]
-    was = (old self).memory(node)
-    old @nodes[node] is some(writer) and @memory(node) == was[..start] + writer.draft + was[end..]
-  }
-
-  claim if succeeds {
-    result == @version(node, node)
-      and result == (old self).version(node, node) + Int(@memory(node) != (old self).memory(node))
-      and every owner in 0..@nodes.size {
-        owner == node or @version(node, owner) == (old self).version(node, owner)
-      }
-  }
+  claim if succeeds { @has_published(node, result, old self) }
 
   // It cuts no frame short and leaves dead regions alone. With no change, it replaces nothing.
+  claim @links == old @links
   claim if succeeds {
     old @nodes[node] is some(was)
       and @nodes[node] is some(sender)
