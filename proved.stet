@@ -166,8 +166,9 @@ pub fn send_in_frames(edit outbox: Outbox, edit inbox: Inbox, lost: [Int]) -> Ar
     match word {
       :head(head) => inbox.begin_frame(head)
       :data(_) => {
-        (_, ended) = inbox.receive_data([word])
-        if ended is some(head) { messages.push(copy inbox.last_message(head)) }
+        arriving = inbox.head
+        (_, is_complete) = inbox.receive_data([word])
+        if is_complete and arriving is some(head) { messages.push(copy inbox.last_message(head)) }
       }
       :idle | :purge(_) => inbox.end_frame()
     }

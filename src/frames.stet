@@ -21,6 +21,8 @@ pub fn Outbox.new(sender: u8, max_frame_size: FrameSize) -> Outbox {
 
 pub fn Outbox.is_empty(self) -> Bool { @message.is_empty() }
 
+pub fn Outbox.has_more_to_send(self) -> Bool { @bytes_sent < @message.size }
+
 // Has `encode` write the next message, in whole words.
 pub fn Outbox.load(edit self, encode: fn(edit List<u8>), kind: Kind = :update) {
   require @is_empty()
@@ -45,7 +47,7 @@ pub fn Outbox.cut_back(edit self, size: Size) {
 
 // Returns none if everything has been sent.
 pub fn Outbox.next_frame_size(self) -> FrameSize? {
-  if @words_unsent() > 0 { min(1 + @words_unsent(), @max_frame_size) } else { none }
+  if @has_more_to_send() { min(1 + @words_unsent(), @max_frame_size) } else { none }
 }
 
 fn Outbox.words_unsent(self) -> Int { (@message.size - @bytes_sent) / word_size }
@@ -124,8 +126,6 @@ pub fn Inbox.forget_update(edit self, sender: u8) {
   @assemblies[stream_of(sender, :update)].next_serial = none
 }
 
-pub fn Inbox.is_in_roll_call(self) -> Bool { @head is some(head) and head.kind is :roll_call }
-
 // The message that ended with this head's frame, if no other frame of its stream has begun since.
 pub fn Inbox.last_message(self, head: Head) -> [u8] {
   @assemblies[stream_of(head.route.origin, head.kind)].bytes
@@ -134,10 +134,10 @@ pub fn Inbox.last_message(self, head: Head) -> [u8] {
 // Says that something other than data has arrived, so any frame that was arriving is cut short.
 pub fn Inbox.end_frame(edit self) { @head = none }
 
-// Takes the run of data that `words` begins with, and returns its length. If that completes a
-// message, also returns the head of its last frame, with which `last_message` hands it over.
-pub fn Inbox.receive_data(edit self, words: [Word]) -> (Size, Head?) {
-  head = @head else return (words.find_where(word => word is not :data(_)) else words.size, none)
+// Takes the run of data that `words` begins with, and returns its length and whether it completes a
+// message. If it does, `last_message` hands that over, given what `head` was before the call.
+pub fn Inbox.receive_data(edit self, words: [Word]) -> (Size, Bool) {
+  head = @head else return (words.find_where(word => word is not :data(_)) else words.size, false)
   edit assembly = @assemblies[stream_of(head.route.origin, head.kind)]
   var count = 0
   for word in words.first_items(@words_to_come) {
@@ -149,9 +149,9 @@ pub fn Inbox.receive_data(edit self, words: [Word]) -> (Size, Head?) {
   @words_to_come -= count
   if @words_to_come == 0 {
     @head = none
-    if head.is_last { return (count, head) }
+    if head.is_last { return (count, true) }
     assembly.next_serial = head.serial +% 1
   }
 
-  (count, none)
+  (count, false)
 }

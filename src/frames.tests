@@ -16,8 +16,9 @@ fn delivered(words: [Word]) -> List<List<u8>> {
     match word {
       :head(head) => inbox.begin_frame(head)
       :data(_) => {
-        (_, ended) = inbox.receive_data([word])
-        if ended is some(head) { messages.push(copy inbox.last_message(head)) }
+        arriving = inbox.head
+        (_, is_complete) = inbox.receive_data([word])
+        if is_complete and arriving is some(head) { messages.push(copy inbox.last_message(head)) }
       }
       :idle | :purge(_) => inbox.end_frame()
     }

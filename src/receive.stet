@@ -42,15 +42,16 @@ fn Node.receive_data(edit self, edit words: [Word]) -> (Size, Head?) {
       }
   }
 
-  is_asked = @inbox.is_in_roll_call()
-  (count, ended) = @inbox.receive_data(words)
+  arriving = @inbox.head
+  (count, is_complete) = @inbox.receive_data(words)
   if not @is_forwarding {
     words[..count].fill(:idle)
-  } else if is_asked {
+  } else if arriving is some(frame) and frame.kind is :roll_call {
     answer_roll_call(edit words[..count], @mirror.versions)
   }
 
-  head = ended else return (count, none)
+  head = arriving else return (count, none)
+  if not is_complete { return (count, none) }
   is_own = head.route.origin == @id
   if not is_own and head.kind is :update | :region_copy { @receive_update(head) }
   (count, if is_own or head.kind is :request or @is_joining() { head } else { none })

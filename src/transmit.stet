@@ -1,6 +1,13 @@
 // How a node fits its own frames in among the words that it passes on.
 part of node
 
+// No passing word has been dropped, whatever the node had to say, and every head and purge still
+// has its route.
+spec fn Node.has_kept_traffic(self, sent: [Word], earlier: Node, arrived: [Word]) -> Bool {
+  @passing(sent) == earlier.passing(arrived)
+    and every route: Route { @carried(sent, route) == earlier.carried(arrived, route) }
+}
+
 // This only keeps the counting for a part of `words` out of the proof of `run`.
 inline fn Node.transmit_between(edit self, edit words: [Word], from: Size, to: Size) {
   claim every route: Route {
@@ -14,22 +21,45 @@ inline fn Node.transmit_between(edit self, edit words: [Word], from: Size, to: S
 
 // Replaces each word that's to be passed on with the word that goes out in its tick.
 fn Node.transmit(edit self, edit words: [Word]) {
-  claim every route: Route {
-    @carried(words, route) == (old self).carried(old words, route)
-  }
-
-  // No passing word is dropped, whatever the node has to say.
-  claim @passing(words) == (old self).passing(old words)
+  claim @has_kept_traffic(words, old self, old words)
 
   if words.is_empty() { return }
   @prepare_messages(words.size)
+  if @buffer.size == 0 and not @has_frame_to_send() { return }
+  var at = @send_frames(edit words)
+
+  // Once nothing is waiting in the buffer, the rest go straight through.
+  while at < words.size and @buffer.size > 0 {
+    invariant @has_kept_traffic(words, old self, old words)
+
+    pass_word(edit @buffer, edit words, at)
+    at += 1
+  }
+}
+
+// Loads whatever is due to go out in the next ticks. A joining node has no updates of its own, and
+// its time doesn't count as waiting.
+fn Node.prepare_messages(edit self, ticks: Size) {
+  if not @is_joining() {
+    @publisher.prepare_update(@mirror)
+    @publisher.wait(ticks)
+  }
+
+  if not (@recovery.is_empty() and @heir.wards.is_empty()) { @prepare_copy() }
+}
+
+fn Node.has_frame_to_send(self) -> Bool {
+  @buffer.is_speaking() or @publisher.outbox.has_more_to_send() or @recovery.has_more_to_send()
+}
+
+// Transmits until the node has no more frames to send, and returns how many of the ticks that took.
+fn Node.send_frames(edit self, edit words: [Word]) -> Size {
+  claim @has_kept_traffic(words, old self, old words)
+  claim result >= words.size or not @buffer.is_speaking()
 
   var at = 0
   while at < words.size {
-    invariant @passing(words) == (old self).passing(old words)
-    invariant every route: Route {
-      @carried(words, route) == (old self).carried(old words, route)
-    }
+    invariant @has_kept_traffic(words, old self, old words)
 
     if @buffer.is_speaking() {
       count = min(@buffer.words_to_speak, words.size - at)
@@ -46,54 +76,31 @@ fn Node.transmit(edit self, edit words: [Word]) {
       if @is_recovery_frame { @prepare_copy() }
       @traffic.words += count
       at += count
-    } else if @next_frame() is some((is_recovery, size)) {
-      while at < words.size and not @buffer.try_start(size, words[at]) {
-        invariant @passing(words) == (old self).passing(old words)
-        invariant every route: Route {
-          @carried(words, route) == (old self).carried(old words, route)
-        }
-
-        pass_word(edit @buffer, edit words, at)
-        at += 1
-      }
-
-      if at == words.size { return }
-      @buffer.hold(words[at])
-      words[at] = if is_recovery {
-        @recovery.next_head(size)
-      } else {
-        @publisher.next_head(size, @mirror)
-      }
-
-      @is_recovery_frame = is_recovery
-      @traffic.frames += 1
-      @traffic.words += 1
-      at += 1
     } else {
-      while at < words.size and @buffer.size > 0 {
-        invariant @passing(words) == (old self).passing(old words)
-        invariant every route: Route {
-          @carried(words, route) == (old self).carried(old words, route)
-        }
+      (is_recovery, size) = @next_frame() else break
+      while at < words.size and not @buffer.try_start(size, words[at]) {
+        invariant @has_kept_traffic(words, old self, old words)
 
         pass_word(edit @buffer, edit words, at)
         at += 1
       }
 
-      return  // With nothing to say and nothing waiting, the rest go straight through.
+      if at == words.size { break }
+      @buffer.hold(words[at])
+      words[at] = @begin_frame(is_recovery, size)
+      at += 1
     }
   }
+
+  at
 }
 
-// Loads whatever is due to go out in the next ticks. A joining node has no updates of its own, and
-// its time doesn't count as waiting.
-fn Node.prepare_messages(edit self, ticks: Size) {
-  if not @is_joining() {
-    @publisher.prepare_update(@mirror)
-    @publisher.wait(ticks)
-  }
-
-  if not (@recovery.is_empty() and @heir.wards.is_empty()) { @prepare_copy() }
+// Returns the frame's head.
+fn Node.begin_frame(edit self, is_recovery: Bool, size: FrameSize) -> Word {
+  @is_recovery_frame = is_recovery
+  @traffic.frames += 1
+  @traffic.words += 1
+  if is_recovery { @recovery.next_head(size) } else { @publisher.next_head(size, @mirror) }
 }
 
 // Whether the next frame is from `recovery`, and its size.
