@@ -19,7 +19,7 @@ fn main() {
   ring.run(bound - 1_000_000)
   if ring.memory(1) != ring.memory(0) { panic("the reader's copy differs") }
 
-  // An ordinary publish would have added only four words to one copy of the region.
+  // An ordinary publish would have added only four words to one supply of the region.
   extra = ring.traffic(0).words - ((largest + 16).ceil_div(8) * 256).ceil_div(255)
   if not (990_000 < extra < 1_000_000) { panic("{extra} words went besides the region") }
   Console.print("the correction arrived, after {extra} words of the update that it replaced")

@@ -1,4 +1,7 @@
 // One computer and its ring adapter. It knows of the others only by the words that reach it.
+//
+// This file has the node's state and what the ring calls. receive.stet and transmit.stet handle its
+// words, copying.stet has its work as an heir, and rejoin.stet has its return after a restart.
 part copying, receive, rejoin, transmit
 
 import ./changes { Changes, Span }
@@ -32,8 +35,8 @@ pub type Node {
   inbox: Inbox,
   buffer: InsertionBuffer,
 
-  // The first sends the node's own updates, and the second every other kind of message. Their
-  // frames take turns.
+  // The first sends the node's own updates. The second sends an heir's copies, and a joining node's
+  // roll call and request. Their frames take turns.
   pub readonly publisher: Publisher,
   recovery: Outbox,
 

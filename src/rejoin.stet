@@ -3,8 +3,7 @@
 // 1. It stays bypassed until a whole lap has gone by without a purge. By then the frames of its
 //    earlier life have gone, and its heir knows of it.
 // 2. It sends a roll call, to learn which versions it needs.
-// 3. It sends a request. Each owner then supplies its whole region, and each heir copies its
-//    wards'.
+// 3. It sends a request. Each owner then supplies its region, and each heir copies its wards'.
 // 4. Once it has caught up, it's alive, and says so with an update.
 //
 // No word is dropped to make way for it, so nobody else has to send anything again.

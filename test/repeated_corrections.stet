@@ -34,7 +34,7 @@ fn count_up(size: Int, stride: Int, last_count: u32, last_version: Int) {
   }
 }
 
-type Update = one_range | many_ranges | copy_for_joiner
+type Update = one_range | many_ranges | supply
 
 // Where each change goes. The last two keep adding ranges to the update, and merging those it has.
 type Place = at_start | next_to_last | anywhere
@@ -43,7 +43,7 @@ type Place = at_start | next_to_last | anywhere
 fn time_calls(update: Update, place: Place, correcting: F64) -> Duration {
   size = 4 << 20
   var ring = sending_table(size, if update is :one_range { 1 } else { 24 }), rng = random.new(1)
-  if update is :copy_for_joiner {
+  if update is :supply {
     ring.settle()
     ring.kill(2)
     ring.restart(2)

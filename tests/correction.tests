@@ -417,7 +417,7 @@ test "a node that has just joined along with another can replace its update" {
   }
 }
 
-test "a change that goes in a copy for a joining node has all of the limit, from its own publish" {
+test "a change that goes in a supply for a joining node has all of the limit, from its own publish" {
   var ring = sending_ones(1000)
   ring.kill(2)
   ring.restart(2)
@@ -426,7 +426,7 @@ test "a change that goes in a copy for a joining node has all of the limit, from
   expect ring.watch(1) == [1, ring.version(0, 0)]
 }
 
-test "a death leaves the changes that were in a copy to go by themselves, corrected or not" {
+test "a death leaves the changes that were in a supply to go by themselves, corrected or not" {
   var ring = Ring.new([65_536, 0, 0])
   ring.write(0, 0, [1; 2000])
   ring.publish(0)
@@ -434,7 +434,7 @@ test "a death leaves the changes that were in a copy to go by themselves, correc
   ring.restart(2)
   ring.run(100)
 
-  // This waits for the first update, and then goes in the copy.
+  // This waits for the first update, and then goes in the supply.
   ring.write(0, 3000, [2])
   version = ring.publish(0) + each(0, 1)
   ring.run(1000)

@@ -306,7 +306,7 @@ test "a display that keeps crashing doesn't freeze a healthy one" {
   }
 }
 
-test "an update stops waiting for a copy when the joining node dies" {
+test "an update stops waiting for a supply when the joining node dies" {
   var ring = Ring.new([1 << 20, 64, 0])
   write_and_publish(edit ring, 0, List.filled(1 << 20, u8(1)))
   ring.settle()
