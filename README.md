@@ -1,9 +1,21 @@
 # mirrorring
-A byte array that's mirrored on several computers by a simulated register-insertion ring. Each node
-owns a region. It writes there and publishes, and within a known delay every other node sees the
-whole update at once, even if nodes die and come back along the way.
+This package is for programs that model several computers which need the same variables, such as a
+driving simulator whose vehicle model, motion platform and displays each run on their own. It gives
+each computer a mirror of one byte array, and tells you the longest that a change can take to reach
+them all, even if some of them die and come back.
 
-Add the package with `stet add DIR sim/mirrorring`, where DIR is this folder.
+Each computer is a *node*, and owns one *region* of the array. It writes there, and then publishes
+its writes as one *update*, which every other node sees all at once. Each update that changes a
+region gives it a new *version*.
+
+Updates travel around a ring, in which a *link* joins each node to the next. They're cut into short
+*frames*, and passing frames wait in a node's small *insertion buffer* while it sends its own. The
+ring is simulated inside your program, and uses no real network. Its time is counted in *ticks*, and
+only passes when you call `run` or `settle`.
+
+## Getting started
+In your own project, run `stet add DIR sim/mirrorring`, where DIR is this folder. Then put this in
+src/main.stet, and run it with `stet run src/main.stet`.
 
 ```stet
 import sim/mirrorring { Ring }
@@ -28,40 +40,90 @@ fn main() {
 }
 ```
 
-demo/main.stet is a small driving simulator: `stet build demo/main.stet -o tmp/demo && tmp/demo`.
+It prints these lines:
 
+```
+position 1500, speed 27
+position 1500
+```
+
+demo/main.stet is a small driving simulator, which `stet run demo/main.stet` runs from this folder.
+To check the package, run `stet prove --thorough` and then `stet test --thorough --scripts`. Single
+calls and steps are [proved](#whats-proved), but that updates arrive whole and on time is
+[only tested](#whats-only-tested).
+
+## Deaths and restarts
+A node is alive, dead or joining. When you kill one, the ring bypasses it. The next live node becomes
+its *heir*, and sends the others a copy of its region, so that they agree on it. When you restart a
+node, it remembers nothing, and is *joining* until it has every region again. Each live node
+*supplies* it with the whole of its own region. All of this work after a death or a restart is a
+*recovery*.
+
+Some times are counted in *laps of the links*. A lap is the time to go around the ring without
+waiting at any node, which is the number of nodes times the option `link_delay`.
+
+## The calls
 | Call | What it does |
 |-|-|
 | `Ring.new(region_sizes, options)` | Makes a node for each size. The regions lie end to end, and start as zeros. |
 | `write(node, address, bytes)` | Writes in the node's own region. Nobody sees it yet, not even that node. |
-| `publish(node)` | Makes the node's writes one update, and returns the region's version. |
-| `correct(node)` | Like `publish`, but replaces the update that the node is still sending. |
-| `memory(node)` | The whole array, as that node sees it. |
-| `version(reader, owner)` | Which version of the owner's region the reader has. |
-| `run(ticks)`, `settle()` | Lets time pass, for so many ticks or until the ring is quiet. |
+| `publish(node)` | Makes the node's writes one update, which it sees at once, and returns the region's version. |
+| `correct(node)` | Works like `publish`, but replaces the update that the node is still sending. |
+| `memory(node)` | Returns the whole array, as that node sees it. |
+| `version(reader, owner)` | Says which version of the owner's region the reader has. |
+| `run(ticks)`, `settle()` | Lets time pass, for so many ticks or until the ring is quiet, with nothing left to send. |
 | `kill(node)` | Stops a live or joining node, and bypasses it. Joining nodes die with the last live one. |
 | `restart(node)` | Starts a dead node, which remembers nothing. It's joining until it has every region, and then it's alive. Its own region continues from the latest version that a survivor received. |
-| `delay_bound(owner)` | The most ticks from a `publish` or a `correct` until every live node has it, under any load. |
-| `correction_limit(owner)` | The most ticks that an update's oldest change can have waited, if `correct` is to be sure of replacing it. |
-| `recovery_bound()` | The most ticks from the latest death or restart until the live nodes agree on the dead nodes' regions, and every joining node is alive. Ask just after that event. |
+| `delay_bound(owner)` | Returns the most ticks from a `publish` or a `correct` until every live node has it, under any load. |
+| `correction_limit(owner)` | Returns the most ticks that an update's oldest change can have waited, if `correct` is to be sure of replacing it. |
+| `recovery_bound()` | Returns the most ticks from the latest death or restart until the live nodes agree on the dead nodes' regions, and every joining node is alive. Ask just after that event. |
 | `now`, `is_quiet`, `node_count()`, `region(node)`, `is_alive(node)`, `is_joining(node)`, `traffic(node)` | Describe the ring. |
+
+A call that's refused fails with a `Refusal`, and changes nothing.
+- `write`, `publish`, `correct`, `memory` and `traffic` are refused unless their node is alive. So is
+  `version`, unless its reader is. `write` is also refused if a byte is outside the node's region.
+- `kill` is refused if its node is dead.
+- `restart` is refused unless its node is dead, and some node is alive to learn from.
+- `region`, `delay_bound` and `correction_limit` answer for a dead or joining node too, and so does
+  `version` for such an owner.
+- All of those are refused for a node that doesn't exist. `is_alive` and `is_joining` return false
+  for one.
+
+`Ring.new` fails with a `SetupError` if a size or an option is outside its limits.
+A ring has up to 256 nodes, and a region is under 4 GiB.
+
+A link carries one word of 8 bytes in each tick. `Options` sets the rest:
+
+| Option | Default | Meaning |
+|-|-|-|
+| `link_delay` | 4 | The ticks from one node to the next |
+| `frame_words` | 16 | The longest frame, including its one-word head, from 2 to 256 |
+| `buffer_words` | 16 | Each insertion buffer's size, which is at least `frame_words` |
+
+## Delays, and what to watch for
+Outside a recovery, an update reaches every live node within its `delay_bound`, however much the
+others send.
 
 During a recovery, an update takes at most twice its `delay_bound`, however large the regions being
 copied. Count that from the publish, or from two laps of the links after the latest death if that's
 later. It also arrives within one `delay_bound` of the end of `recovery_bound`. For a reader that has
 come back, count both from no earlier than when it became alive.
 
-**Keep fast-changing state in a small region.** When any node restarts, each live node sends it the
-whole of its own region, and that node's updates wait for the copy. They stay within the bounds
+**Keep fast-changing state in a small region.** When any node restarts, each live node supplies it with
+the whole of its own region, and that node's updates wait meanwhile. They stay within the bounds
 above, but those grow with the region. With a region of 1 MiB, one display's restart has held
 updates of 256 bytes for about 157,000 ticks instead of 60. A node has just one region, so give
-large tables to a different node. Nodes that restart together may cost an owner a second copy of its
-region, or a copy of one that it never published.
+large tables to a different node. Nodes that restart together may make an owner supply its region
+twice, or supply one that it never published.
 
-Updates don't wait for a copy across a death. Any death ends the copy, and the changes that were
-waiting go out before another begins, so a node that keeps crashing can't freeze the others'
-readers. An update that's itself too large to cross between two deaths may still wait, as each death
-makes it start again, and its node's later updates wait behind it.
+**A node that keeps crashing can't freeze the others' readers, with two exceptions.** Any death ends
+a supply, and the changes that were waiting go out before another begins. But readers can still be
+kept waiting in these cases:
+- An update that's itself too large to cross between two deaths starts again at each one, and its
+  node's later updates wait behind it.
+- Each death restarts the wait that `correction_limit` limits. So if one node always corrects before
+  its update's last frame starts, and another dies more often than that limit, the first one's readers
+  get nothing until either stops.
 
 **A version's number doesn't prove that an update arrived.** If a node dies before any survivor has
 its update, that update is lost, and the node uses the number again when it comes back. A reader
@@ -76,28 +138,14 @@ A correction replaces an update whose last frame hasn't started whenever that up
 has waited no longer than `correction_limit(node)`. A change waits from the `publish` or `correct`
 that made it, even while it's behind an earlier update, and being replaced doesn't reset that. After
 a death, it waits from when its node learns of the death, which is within a lap of the links. Time
-that the node spent joining never counts. A copy for a joining node that has no change in it waits
-from the request.
+that the node spent joining never counts. A supply that has no change in it waits from when the
+joining node asked for it.
 
 Past the limit, starting over could make that change late, so only an update that hasn't started at
 all is replaced. Otherwise the correction is an ordinary publish, and readers do see the earlier
 update. So a node that keeps correcting can't freeze its readers, unless deaths keep restarting the
 wait. On three nodes with the default options, the limit is 0 for a region that fits in one frame,
 1,120 ticks for 1 KiB, and 1,223,320 for 1 MiB.
-
-A call fails with a `Refusal`, and changes nothing, if its node doesn't exist, is dead or is still
-joining, or if it writes outside the node's region. A restart is refused if the node doesn't exist,
-is alive or is joining, or if no node is alive to learn from.
-
-A ring has up to 256 nodes, and a region is under 4 GiB.
-
-A link carries one word of 8 bytes in each tick. `Options` sets the rest:
-
-| Option | Default | Meaning |
-|-|-|-|
-| `link_delay` | 4 | The ticks from one node to the next |
-| `frame_words` | 16 | The longest frame, including its one-word head, from 2 to 256 |
-| `buffer_words` | 16 | Each insertion buffer's size, which is at least `frame_words` |
 
 ## How it works
 - **Updates.** Only bytes that changed are sent. Changes up to 8 bytes apart are merged, as that's the
@@ -114,7 +162,7 @@ A link carries one word of 8 bytes in each tick. `Options` sets the rest:
   frames take turns with the heir's own.
 - **Restarts.** A restarted node stays bypassed until a lap goes by without a purge. It then sends a
   roll call, which comes back with the newest version that anyone has of each region, and a request.
-  Each live node answers by making its next update its whole region, and each heir by sending the
+  Each live node answers by making its next update its whole region, and each heir by copying the
   regions of those that aren't alive. A region that was never published isn't needed. Once the node
   has caught up, it's alive. A death makes it start again.
 
@@ -172,9 +220,9 @@ That the other copies hold only what the owner published is tested.
   latest death have arrived, the next update that it loads will bring any copy of its region up to
   date, and until then loading an update keeps the request.
 
-**A death loses none of the changes in a copy.** The step that ends a copy for a joining node leaves
-an update with all of its changes, unless the node has already had that version back. It leaves any
-other update alone.
+**A death loses none of the changes in a supply.** The step that ends a supply leaves an update with
+all of its changes, unless the node has already had that version back. It leaves any other update
+alone.
 
 **Passing traffic has room.**
 - An insertion buffer lets a frame start only if there's room for all that might arrive meanwhile.
@@ -199,7 +247,7 @@ buffer, and no live node has a published change that's unsent or still on its wa
 - **When a correction replaces an update,** that readers then skip that version, that corrections
   never make an update late, and that the ring ends up as if they had been publishes. That includes
   cutting a correction into frames as it's encoded, and the time that corrections take.
-- **That the changes that wait at a death go before any copy,** in a time that depends on their size.
+- **That the changes that wait at a death go before any supply,** in a time that depends on their size.
 - **That the ring moves,** so that each word reaches each live node in turn, a frame's data stays with
   its head, and the ring goes quiet.
 - **That the steps of joining fit together:** that the roll call finds what the survivors have, that
