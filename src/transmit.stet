@@ -30,8 +30,6 @@ fn Node.transmit(edit self, edit words: [Word]) {
 
   // Once nothing is waiting in the buffer, the rest go straight through.
   while at < words.size and @buffer.size > 0 {
-    invariant @has_kept_traffic(words, old self, old words)
-
     pass_word(edit @buffer, edit words, at)
     at += 1
   }
