@@ -67,8 +67,9 @@ pub fn Outbox.next_head(edit self, frame_size: FrameSize) -> Word {
 }
 
 pub fn Outbox.next_data(edit self) -> Word {
+  value = @message.load_le64(@bytes_sent)
   @bytes_sent += word_size
-  :data(@message.load_le64(@bytes_sent - word_size))
+  :data(value)
 }
 
 // Sends the message again from its start.

@@ -19,8 +19,9 @@ inline fn Node.transmit_between(edit self, edit words: [Word], from: Size, to: S
   @transmit(edit words[from..to])
 }
 
-// Replaces each word that's to be passed on with the word that goes out in its tick.
-fn Node.transmit(edit self, edit words: [Word]) {
+// Replaces each word that's to be passed on with the word that goes out in its tick. This and
+// `prepare_messages` are inline because many calls find nothing to do.
+inline fn Node.transmit(edit self, edit words: [Word]) {
   claim @has_kept_traffic(words, old self, old words)
 
   if words.is_empty() { return }
@@ -37,7 +38,7 @@ fn Node.transmit(edit self, edit words: [Word]) {
 
 // Loads whatever is due to go out in the next ticks. A joining node has no updates of its own, and
 // its time doesn't count as waiting.
-fn Node.prepare_messages(edit self, ticks: Size) {
+inline fn Node.prepare_messages(edit self, ticks: Size) {
   if not @is_joining() {
     @publisher.prepare_update(@mirror)
     @publisher.wait(ticks)
